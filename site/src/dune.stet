@@ -1,0 +1,85 @@
+// Where every letter is. Only this file can move a letter, so only it has to keep the totals.
+import ./grid { Cell, Direction, Order, cell_count, neighbor }
+
+// A stack topples when it has this many letters.
+pub const full_height = 4
+
+// The id tells apart two tiles that have the same letter. A gem is one of the buried word's tiles.
+pub data Tile { id: Int, letter: Char, is_gem: Bool = false }
+
+// There's a stack for each cell, and its last tile is its top one.
+pub type Stacks = List<List<Tile>> where it.size == cell_count
+
+pub type Dune {
+  pub readonly stacks: Stacks,
+  pub readonly scored: List<Tile>,
+  pub readonly lost: List<Tile>,
+  // Every tile that the dune began with, and every one that has been dropped on it since.
+  pub readonly dealt: List<Tile>,
+}
+  // Each tile is on the dune, in a scored word or off the edge. None is made, changed or mislaid.
+  claim every tile: Tile {
+    @dealt.count_of(tile)
+      == @stacks.sum(stack => stack.count_of(tile)) + @scored.count_of(tile) + @lost.count_of(tile)
+  }
+  claim @dealt.size == @stacks.sum(stack => stack.size) + @scored.size + @lost.size
+
+pub fn Dune.new(take stacks: Stacks) -> Dune {
+  claim result.stacks == stacks and result.scored.is_empty() and result.lost.is_empty()
+
+  dealt = stacks.flat_map(stack => stack)
+  Dune { stacks, scored: [], lost: [], dealt }
+}
+
+pub fn Dune.tile_count(self) -> Int { @stacks.sum(stack => stack.size) }
+
+pub fn Dune.top(self, cell: Cell) -> Tile? { @stacks[cell].last() }
+
+pub fn Dune.is_full(self, cell: Cell) -> Bool { @stacks[cell].size >= full_height }
+
+pub fn Dune.is_settled(self) -> Bool {
+  claim result == every cell in 0..cell_count { @stacks[cell].size < full_height }
+
+  @stacks.all(stack => stack.size < full_height)
+}
+
+pub fn Dune.add(edit self, cell: Cell, tile: Tile) {
+  claim @stacks == (old @stacks).with_item_at(cell, old @stacks[cell] + [tile])
+  claim @dealt == old @dealt + [tile] and @scored == old @scored and @lost == old @lost
+
+  @stacks[cell].push(tile)
+  @dealt.push(tile)
+}
+
+// Sends the stack's top four letters to its neighbors, one each, in the marked order.
+pub fn Dune.topple(edit self, cell: Cell, order: Order) {
+  proved require @is_full(cell)
+  spec stack = old @stacks[cell]
+  claim @stacks[cell] == stack[..stack.size - full_height]
+  claim every turn in 0..4 {
+    if neighbor(cell, order[turn]) is some(next) {
+      @stacks[next] == old @stacks[next] + [stack[stack.size - 1 - turn]]
+    }
+  }
+
+  claim every other in 0..cell_count {
+    other == cell
+      or @stacks[other] == old @stacks[other]
+      or any turn in 0..4 { neighbor(cell, order[turn]) == other }
+  }
+
+  claim @dealt == old @dealt and @scored == old @scored
+
+  @slide(cell, order[0])
+  @slide(cell, order[1])
+  @slide(cell, order[2])
+  @slide(cell, order[3])
+}
+
+// Moves the top letter of a stack to its neighbor, or off the edge if it has none that way.
+fn Dune.slide(edit self, cell: Cell, direction: Direction) {
+  proved require not @stacks[cell].is_empty()
+
+  tile = @stacks[cell].pop() else never
+  if neighbor(cell, direction) is some(next) { @stacks[next].push(tile) } else { @lost.push(tile) }
+}
