@@ -1,0 +1,99 @@
+// Finds the words that a dune is showing. Rows read left to right, and columns top to bottom.
+import ./dune { Dune }
+import ./grid { Cell, side }
+import ./words { is_word, longest, shortest }
+
+pub type Axis = row | column
+
+pub data Line { axis: Axis, number: Int } where 0 <= number < side
+
+pub const lines: List<Line> = List.filled_by(side, number => Line { axis: :row, number })
+  + List.filled_by(side, number => Line { axis: :column, number })
+
+pub fn Line.cell(self, place: Int) -> Cell {
+  require 0 <= place < side
+
+  match @axis {
+    :row => @number * side + place
+    :column => place * side + @number
+  }
+}
+
+pub fn Line.has(self, cell: Cell) -> Bool { @place_of(cell) is not none }
+
+// How far along the line a cell is, or none if it isn't on it.
+pub fn Line.place_of(self, cell: Cell) -> Int? {
+  claim every place in 0..side { (result == place) == (@cell(place) == cell) }
+
+  match @axis {
+    :row => if cell / side == @number { cell % side } else { none }
+    :column => if cell % side == @number { cell / side } else { none }
+  }
+}
+
+// A word that takes up the places `from..to` of a line.
+pub data Word { text: Text, line: Line, from: Int, to: Int } where 0 <= from < to <= side
+
+pub fn Word.covers(self, cell: Cell) -> Bool {
+  @line.place_of(cell) is some(place) and @from <= place < @to
+}
+
+// The top letters of part of a line, or none if a cell there is bare.
+pub fn spelling(dune: Dune, line: Line, from: Int, to: Int) -> Text? {
+  require 0 <= from <= to <= side
+  claim (result is not none) == every place in from..to { dune.top(line.cell(place)) is not none }
+
+  var text = ""
+  for place in from..to { text.push_char((try dune.top(line.cell(place))).letter) }
+  text
+}
+
+pub spec fn spells_word(dune: Dune, line: Line, from: Int, to: Int) -> Bool {
+  0 <= from
+    and from + shortest <= to <= side
+    and spelling(dune, line, from, to) is some(text)
+    and is_word(text)
+}
+
+pub spec fn shows_word(dune: Dune, line: Line) -> Bool {
+  any from in 0..side {
+    any to in 0..=side { spells_word(dune, line, from, to) }
+  }
+}
+
+pub spec fn Word.is_showing(self, dune: Dune) -> Bool {
+  spelling(dune, @line, @from, @to) == @text and is_word(@text)
+}
+
+// The longest word in a line. If two are as long, it's the one that starts first.
+pub fn word_in(dune: Dune, line: Line) -> Word? {
+  claim (result is not none) == shows_word(dune, line)
+  claim if result is some(word) {
+    word.line == line and word.is_showing(dune) and every from in 0..side {
+      every to in 0..=side {
+        if spells_word(dune, line, from, to) { to - from <= word.to - word.from }
+      }
+    }
+  }
+
+  for size in reverse shortest..=longest {
+    for from in 0..=side - size {
+      text = spelling(dune, line, from, from + size) else continue
+      if is_word(text) { return Word { text, line, from, to: from + size } }
+    }
+  }
+
+  none
+}
+
+// One word for each line that shows any: first the rows, and then the columns.
+pub fn words_on(dune: Dune) -> List<Word> {
+  claim every word in result { word.is_showing(dune) }
+  claim every line: Line {
+    if shows_word(dune, line) {
+      any word in result { word.line == line }
+    }
+  }
+
+  lines.filter_map(line => word_in(dune, line))
+}
