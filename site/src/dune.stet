@@ -1,4 +1,5 @@
 // Where every letter is. Only this file can move a letter, so only it has to keep the totals.
+import ./energy { altitude, altitude_beside, energy, energy_of_change, slopes_down }
 import ./grid { Cell, Direction, Order, cell_count, neighbor }
 
 // A stack topples when it has this many letters.
@@ -69,7 +70,9 @@ pub fn Dune.topple(edit self, cell: Cell, order: Order) {
   }
 
   claim @dealt == old @dealt and @scored == old @scored
+  claim energy(@stacks) < energy(old @stacks)
 
+  proof slopes_down(cell, order)
   @slide(cell, order[0])
   @slide(cell, order[1])
   @slide(cell, order[2])
@@ -79,7 +82,27 @@ pub fn Dune.topple(edit self, cell: Cell, order: Order) {
 // Moves the top letter of a stack to its neighbor, or off the edge if it has none that way.
 fn Dune.slide(edit self, cell: Cell, direction: Direction) {
   proved require not @stacks[cell].is_empty()
+  claim energy(@stacks) == energy(old @stacks) - altitude(cell) + altitude_beside(cell, direction)
 
   tile = @stacks[cell].pop() else never
-  if neighbor(cell, direction) is some(next) { @stacks[next].push(tile) } else { @lost.push(tile) }
+  spec lifted = @stacks
+  proof energy_of_change(old @stacks, lifted, cell)
+  if neighbor(cell, direction) is some(next) {
+    @stacks[next].push(tile)
+    proof energy_of_change(lifted, @stacks, next)
+  } else {
+    @lost.push(tile)
+  }
+}
+
+// Takes the top letter off a stack, into a scored word or else over the edge.
+pub fn Dune.blow_off(edit self, cell: Cell, is_scored: Bool) {
+  proved require not @stacks[cell].is_empty()
+  spec stack = old @stacks[cell]
+  claim @stacks == (old @stacks).with_item_at(cell, stack[..stack.size - 1])
+  claim @scored == old @scored + if is_scored { [stack[stack.size - 1]] } else { [] }
+  claim @dealt == old @dealt
+
+  tile = @stacks[cell].pop() else never
+  if is_scored { @scored.push(tile) } else { @lost.push(tile) }
 }
