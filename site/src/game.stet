@@ -1,0 +1,92 @@
+// One dune, played from its first drop to its last.
+import ./dune { Dune, Tile }
+import ./grid { Cell, Order }
+import ./reading { words_on }
+import ./scoring { Find, finds_of, total_of }
+import ./turn { Turn, play }
+
+pub type Puzzle {
+  pub readonly start: Dune,
+  // The letters to drop, in the order that they come.
+  pub readonly hand: List<Tile>,
+  pub readonly order: Order,
+  pub readonly buried: Text,
+}
+  claim is_quiet(@start)
+
+// Nothing is about to topple or to boom.
+fn is_quiet(dune: Dune) -> Bool { dune.is_settled() and words_on(dune).is_empty() }
+
+pub fn Puzzle.of(start: Dune, hand: [Tile], order: Order, buried: Str) -> Puzzle? {
+  if is_quiet(start) { Puzzle { start, hand, order, buried } } else { none }
+}
+
+// A drop, and all that comes of it.
+pub data Outcome { turn: Turn, finds: List<Find> }
+
+pub fn Outcome.points(self) -> Int { total_of(@finds) }
+
+pub type Game {
+  pub readonly puzzle: Puzzle,
+  pub readonly dune: Dune,
+  pub readonly drops: List<Cell>,
+  pub readonly finds: List<Find>,
+}
+  // Between drops, no stack is full and no word is left showing.
+  claim is_quiet(@dune)
+  // The tiles that the dune accounts for are just those that it began with and those that were
+  // dropped.
+  claim @drops.size <= @puzzle.hand.size
+  claim @dune.dealt == @puzzle.start.dealt + @puzzle.hand[..@drops.size]
+
+pub fn Game.new(puzzle: Puzzle) -> Game {
+  Game { puzzle, dune: puzzle.start, drops: [], finds: [] }
+}
+
+// Drops that come after the hand has run out are ignored.
+pub fn Game.replay(puzzle: Puzzle, drops: [Cell]) -> Game {
+  var game = Game(puzzle)
+  for cell in drops { _ = game.drop(cell) }
+  game
+}
+
+pub fn Game.score(self) -> Int { total_of(@finds) }
+
+pub fn Game.next_tile(self) -> Tile? { @puzzle.hand.get(@drops.size) }
+
+pub fn Game.is_over(self) -> Bool { @drops.size == @puzzle.hand.size }
+
+pub fn Game.has_found_buried(self) -> Bool { @finds.any(find => find.is_buried) }
+
+// What would happen if the next letter were dropped on this cell. Any cell will take it.
+pub fn Game.preview(self, cell: Cell) -> Outcome? {
+  claim (result is none) == @is_over()
+  claim if result is some(outcome) {
+    outcome.turn.before == @dune and outcome.turn.cell == cell and outcome.turn.tile == @next_tile()
+  }
+
+  turn = play(@dune, cell, try @next_tile(), @puzzle.order)
+  finds = finds_of(turn, @puzzle.buried)
+  Outcome { turn, finds }
+}
+
+pub fn Game.drop(edit self, cell: Cell) -> Outcome? {
+  // The preview of a drop matches its real result.
+  claim result == (old self).preview(cell)
+  claim if result is some(outcome) {
+    @dune == outcome.turn.after
+      and @finds == old @finds + outcome.finds
+      and @score() == old @score() + outcome.points()
+      and @drops == old @drops + [cell]
+  } else {
+    identical(self, old self)
+  }
+
+  claim @puzzle == old @puzzle and @score() >= old @score()
+
+  outcome = try @preview(cell)
+  @dune = outcome.turn.after
+  @drops.push(cell)
+  @finds.extend(outcome.finds)
+  outcome
+}

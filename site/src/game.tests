@@ -1,0 +1,28 @@
+import ./sketch { clockwise, dune_of, rows_of }
+
+fn puzzle_of(rows: [Str], hand: Str) -> Puzzle? {
+  tiles = List.filled_by(hand.size, at => Tile { id: 1000 + at, letter: Char(hand[at]) })
+  Puzzle.of(dune_of(rows), tiles, clockwise, "OASIS")
+}
+
+test "a puzzle can't begin with a full stack or a word" {
+  expect puzzle_of(["ABCD . . . ."], "X") is none
+  expect puzzle_of(["C A T . ."], "X") is none
+  expect puzzle_of(["C A . . ."], "X") is not none
+}
+
+test "letters are dropped in turn until the hand is empty" {
+  puzzle = puzzle_of(["C . . . ."], "ATX") else panic("it's quiet")
+  var game = Game.replay(puzzle, [1, 2])
+  expect game.score() == 10 and game.next_tile()?.letter == 'X' and not game.is_over()
+  expect game.drop(4) is not none and game.is_over()
+  expect game.drop(4) is none and game.preview(4) is none
+  expect rows_of(game.dune) == [". . . . X"]
+}
+
+test "a topple adds a point, the buried word has its bonus, and an echo counts double" {
+  puzzle = puzzle_of(["SO UA N I S", ". . QQQ . ."], "S") else panic("it's quiet")
+  game = Game.replay(puzzle, [7])
+  expect game.finds.map(find => "{find.text} {find.points}") == ["OASIS 161", "SUN 22"]
+  expect game.score() == 183 and game.has_found_buried()
+}
