@@ -1,0 +1,135 @@
+// Makes each day's dunes. It heaps up random letters, plays a few drops, and sees which five tiles
+// end up in a line. Those become the gems, and are given the buried word's letters.
+//
+// Saved games are lists of drops, so any change to what's dealt here changes them too.
+import random { Rng }
+import time { Date }
+import ./day { Stage, buried_word, serial_of }
+import ./dune { Dune, Tile, full_height }
+import ./game { Game, Puzzle }
+import ./grid { Cell, Direction, Order, cell_count, side }
+import ./reading { lines }
+
+pub const hand_size = 5
+pub const words_wanted = 5
+
+// Letters that make words easily come up more often.
+const bag: Str = "AAAAAAAAAAEEEEEEEEEEEEIIIIIIOOOOOOOOUUUSSSSSSSTTTTTTTTRRRRRRLLLLLNNNNNNDDDDDPPPPMMMCCCHHBBGGGWWFKY"
+
+// With more stacks of three than this, the first drop would bring the whole dune down.
+const heights = [1, 2, 2, 2, 2, 3, 3, 3, 3, 3]
+
+// The buried word should arrive with a real avalanche, but one that a person can follow.
+const fewest_topples = 3
+const most_topples = 9
+
+// A puzzle, with one way to play it well. The trail's score is the par.
+pub type Deal { pub readonly puzzle: Puzzle, pub readonly trail: List<Cell>, pub readonly par: Int }
+  // One game can reach all three goals.
+  claim reaches_goals(Game.replay(@puzzle, @trail), @par)
+
+fn reaches_goals(game: Game, par: Int) -> Bool {
+  game.has_found_buried() and game.finds.size >= words_wanted and game.score() >= par
+}
+
+pub fn deal(day: Date, stage: Stage) -> Deal {
+  var rng = random.new(serial_of(day, stage))
+  loop {
+    if try_deal(edit rng, buried_word(day, stage), stage.depth) is some(dealt) { return dealt }
+  }
+}
+
+fn try_deal(edit rng: Rng, buried: Str, depth: Int) -> Deal? {
+  heap = try random_puzzle(edit rng, buried)
+  opening = try random_opening(edit rng, heap, depth)
+  puzzle = try with_gems(heap, try line_of_travelers(heap, opening))
+  if not Game.replay(puzzle, opening).has_found_buried() or has_shortcut(puzzle, opening) {
+    return none
+  }
+
+  trail = finished_greedily(Game.replay(puzzle, opening)).drops
+  game = Game.replay(puzzle, trail)
+  if not reaches_goals(game, game.score()) { return none }
+  Deal { puzzle, trail, par: game.score() }
+}
+
+fn random_puzzle(edit rng: Rng, buried: Str) -> Puzzle? {
+  stacks = List.filled_by(cell_count, cell => {
+    random_tiles(edit rng, heights[rng.below(heights.size)], first_id: cell * full_height)
+  })
+
+  hand = random_tiles(edit rng, hand_size, first_id: cell_count * full_height)
+  Puzzle.of(Dune(stacks), hand, random_order(edit rng), buried)
+}
+
+fn random_tiles(edit rng: Rng, count: Int, first_id: Int = 0) -> List<Tile> {
+  List.filled_by(count, at => Tile { id: first_id + at, letter: Char(bag[rng.below(bag.size)]) })
+}
+
+// The order starts anywhere, and then goes round one way or the other, so it's easy to remember.
+fn random_order(edit rng: Rng) -> Order {
+  first = rng.below(4)
+  step = if rng.below(2) == 0 { 1 } else { 3 }
+  ways = List.filled_by(4, turn => Direction.all[(first + turn * step) % 4])
+  [ways[0], ways[1], ways[2], ways[3]]
+}
+
+// Some quiet drops that set the scene, and then one that starts an avalanche.
+fn random_opening(edit rng: Rng, puzzle: Puzzle, depth: Int) -> List<Cell>? {
+  var game = Game(puzzle)
+  for number in 1..=depth {
+    (fewest, most) = if number == depth { (fewest_topples, most_topples) } else { (0, 2) }
+    var cells = List.filled_by(cell_count, cell => cell)
+    rng.shuffle(edit cells)
+    _ = game.drop(try cells.first_where(cell => {
+      game.preview(cell) is some(outcome) and fewest <= outcome.turn.topples() <= most
+    }))
+  }
+
+  game.drops
+}
+
+// The tiles of the line that the opening changes most, as they lie when its avalanche ends.
+fn line_of_travelers(puzzle: Puzzle, opening: [Cell]) -> List<Tile>? {
+  before = Game.replay(puzzle, opening[..opening.size - 1])
+  turn = (try before.preview(try opening.last())).turn
+  settled = (try turn.waves.last()).after
+  rows = lines.map(line => List.filled_by(side, place => line.cell(place)))
+  cells = try rows
+    .filter(row => row.all(cell => settled.top(cell) is not none))
+    .max_by(row => row.count(cell => settled.top(cell) != puzzle.start.top(cell)))
+  cells.filter_map(cell => settled.top(cell))
+}
+
+fn with_gems(puzzle: Puzzle, gems: [Tile]) -> Puzzle? {
+  stacks =
+    puzzle.start.stacks.map(stack => stack.map(tile => relettered(tile, gems, puzzle.buried)))
+  hand = puzzle.hand.map(tile => relettered(tile, gems, puzzle.buried))
+  Puzzle.of(Dune(stacks), hand, puzzle.order, puzzle.buried)
+}
+
+fn relettered(tile: Tile, gems: [Tile], buried: Str) -> Tile {
+  place = gems.find(tile) else return tile
+  Tile { id: tile.id, letter: Char(buried[place]), is_gem: true }
+}
+
+// Whether the buried word would still come out with one of the opening's drops left out.
+fn has_shortcut(puzzle: Puzzle, opening: [Cell]) -> Bool {
+  for skipped in 0..opening.size {
+    if Game.replay(puzzle, opening[..skipped] + opening[skipped + 1..]).has_found_buried() {
+      return true
+    }
+  }
+
+  false
+}
+
+// Plays each remaining letter where it scores most. Someone who looks ahead can do better.
+fn finished_greedily(take game: Game) -> Game {
+  cells = List.filled_by(cell_count, cell => cell)
+  while not game.is_over() {
+    _ = game.drop(cells.max_by(cell => game.preview(cell)?.points() else 0) else never)
+  }
+
+  game
+}
