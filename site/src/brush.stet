@@ -1,0 +1,62 @@
+// The shapes and lettering that the rest of the painting is made from.
+import browser
+import math { tau }
+import ./layout { Point }
+
+pub const ink: Str = "#3a1d0c"
+pub const cream: Str = "#fff6e2"
+
+const typeface: Str = `"Avenir Next", "Segoe UI", system-ui, sans-serif`
+
+pub fn trace_box(
+  pen: CanvasRenderingContext2D,
+  center: Point,
+  width: F64,
+  height: F64,
+  radius: F64,
+) {
+  (left, right) = (center.x - width / 2.0, center.x + width / 2.0)
+  (top, bottom) = (center.y - height / 2.0, center.y + height / 2.0)
+  pen.begin_path()
+  pen.move_to(center.x, top)
+  pen.arc_to(right, top, right, bottom, radius)
+  pen.arc_to(right, bottom, left, bottom, radius)
+  pen.arc_to(left, bottom, left, top, radius)
+  pen.arc_to(left, top, right, top, radius)
+  pen.close_path()
+}
+
+pub fn fill_box(
+  pen: CanvasRenderingContext2D,
+  center: Point,
+  width: F64,
+  height: F64,
+  radius: F64,
+  color: Str,
+) {
+  trace_box(pen, center, width, height, radius)
+  pen.fill_style = color
+  pen.fill()
+}
+
+pub fn fill_disc(pen: CanvasRenderingContext2D, center: Point, radius: F64, color: Str) {
+  pen.begin_path()
+  pen.arc(center.x, center.y, radius, 0, tau)
+  pen.fill_style = color
+  pen.fill()
+}
+
+// Outlines the shape that was traced last.
+pub fn outline(pen: CanvasRenderingContext2D, width: F64, color: Str) {
+  pen.line_width = width
+  pen.stroke_style = color
+  pen.stroke()
+}
+
+// Centers capitals and digits. A font's own middle line would leave them a little high.
+pub fn write(pen: CanvasRenderingContext2D, text: Str, center: Point, size: F64, color: Str) {
+  pen.font = "700 {size}px {typeface}"
+  pen.text_align = :center
+  pen.fill_style = color
+  pen.fill_text(text, center.x, center.y + size * 0.36)
+}

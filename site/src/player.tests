@@ -1,0 +1,15 @@
+// Helpers for page tests. Their clock starts on March 1, 2027, whose dawn dune is in deal.tests.
+import test_tabs { BrowserTab, TestColor, css }
+import ./layout { Point, canvas_size }
+
+// The button over a cell such as "D5".
+pub fn cell(name: Str) -> Text { css("[aria-label^='{name}:']") }
+
+pub fn stack_at(tab: BrowserTab, name: Str) -> Text { tab.name_of(cell(name)) }
+
+// The canvas's color at a point in its own units, as in "#fdf0d5".
+pub fn paint_at(tab: BrowserTab, x: F64, y: F64) -> Text {
+  scale = tab.bounding_box(css("canvas")).width / canvas_size
+  color = tab.color_at(css("canvas"), x * scale, y * scale)
+  "#{color.r.hex(2)}{color.g.hex(2)}{color.b.hex(2)}"
+}
