@@ -9,6 +9,9 @@
   --ink: #3a1d0c;
   --soft-ink: #74492c;
   --paper: #fff6e4;
+  --well: #f6e4c1;
+  --ember: #b4481b;
+  --lift: 0 3px 0 rgb(110 50 20 / 0.25);
   --gem: #5fe3d0;
   --gem-ink: #0c5f56;
 }
@@ -55,3 +58,33 @@
   --sand-middle: #a84f5c;
   --sand-near: #e08f63;
 }
+
+.panel {
+  padding: 0.85rem 1rem 1rem;
+  border-radius: 1rem;
+  background: var(--paper);
+  box-shadow: var(--lift);
+}
+
+.panel h2 {
+  margin: 0 0 0.45rem;
+  color: var(--soft-ink);
+  font: 700 0.72rem var(--font-sans);
+  letter-spacing: 0.08em;
+  text-transform: uppercase;
+}
+
+/* A letter outside the canvas. Its colors match those in paint.stet. */
+.tile {
+  display: grid;
+  place-items: center;
+  margin: 0;
+  border-radius: 0.45rem;
+  background: #f8cf7e;
+  box-shadow: inset 0 -0.14em 0 rgb(90 42 20 / 0.35);
+  color: var(--ink);
+  font-weight: 700;
+  line-height: 1;
+}
+
+.tile.gem { background: var(--gem); }

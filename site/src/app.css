@@ -5,6 +5,15 @@ header {
 
 main {
   display: grid;
+  grid-template-columns: 16rem minmax(0, clamp(28rem, 100dvh - 6rem, 54rem)) 18rem;
   justify-content: center;
-  grid-template-columns: min(100%, 100dvh - 6rem);
+  padding: 0 1rem 0.75rem;
+}
+
+.beside {
+  display: grid;
+  grid-template-columns: minmax(0, 1fr);
+  align-content: start;
+  gap: 0.75rem;
+  padding-top: 2.2rem;
 }

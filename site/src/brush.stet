@@ -15,15 +15,8 @@ pub fn trace_box(
   height: F64,
   radius: F64,
 ) {
-  (left, right) = (center.x - width / 2.0, center.x + width / 2.0)
-  (top, bottom) = (center.y - height / 2.0, center.y + height / 2.0)
   pen.begin_path()
-  pen.move_to(center.x, top)
-  pen.arc_to(right, top, right, bottom, radius)
-  pen.arc_to(right, bottom, left, bottom, radius)
-  pen.arc_to(left, bottom, left, top, radius)
-  pen.arc_to(left, top, right, top, radius)
-  pen.close_path()
+  pen.round_rect(center.x - width / 2.0, center.y - height / 2.0, width, height, radius)
 }
 
 pub fn fill_box(

@@ -13,3 +13,6 @@ pub fn paint_at(tab: BrowserTab, x: F64, y: F64) -> Text {
   color = tab.color_at(css("canvas"), x * scale, y * scale)
   "#{color.r.hex(2)}{color.g.hex(2)}{color.b.hex(2)}"
 }
+
+// Drops the next letter with the mouse, and waits for the sand to settle.
+pub fn drop_on(tab: BrowserTab, name: Str) { tab.click(cell(name)) }

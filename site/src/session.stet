@@ -15,3 +15,7 @@ pub live game = Game.replay(@dealt.puzzle, @drops)
 pub fn drop(cell: Cell) {
   if not @game.is_over() { @drops.push(cell) }
 }
+
+pub fn undo() { _ = @drops.pop() }
+
+pub fn start_over() { @drops.clear() }

@@ -1,0 +1,43 @@
+// The words that have boomed, and where every letter has got to.
+import ./scoring { Find }
+import ./session
+
+pub view Finds() {
+  <section class="panel finds">
+    <h2>"Words"</h2>
+    if session.game.finds.is_empty() {
+      <p>"None yet. Line up three or more top letters, across or down."</p>
+    }
+    <FindList finds={session.game.finds}/>
+  </section>
+}
+
+pub view FindList(finds: [Find]) {
+  <ul>
+    for at, find in finds key at {
+      <li class.buried={find.is_buried}>
+        <b>{find.text}</b>
+        if find.round > 1 { " " <small>"echo ×{find.round}"</small> }
+        " {find.points}"
+      </li>
+    }
+  </ul>
+}
+
+pub view Ledger() {
+  live dune = session.game.dune
+
+  <section class="panel ledger">
+    <h2>"All {@dune.dealt.size} letters"</h2>
+    <div class="bar" aria-hidden="true">
+      <span class="on-dune" style.flex-grow={@dune.tile_count()}></span>
+      <span class="in-words" style.flex-grow={@dune.scored.size}></span>
+      <span class="off-edge" style.flex-grow={@dune.lost.size}></span>
+    </div>
+    <dl>
+      <div><dt><i class="on-dune"></i>"On the dune"</dt><dd>"{@dune.tile_count()}"</dd></div>
+      <div><dt><i class="in-words"></i>"In words"</dt><dd>"{@dune.scored.size}"</dd></div>
+      <div><dt><i class="off-edge"></i>"Off the edge"</dt><dd>"{@dune.lost.size}"</dd></div>
+    </dl>
+  </section>
+}
