@@ -30,3 +30,5 @@ canvas {
   outline: 3px solid white;
   outline-offset: -2px;
 }
+
+.playing .cells button { cursor: default; }

@@ -2,13 +2,19 @@
 import browser
 import ./grid { cell_count, name_of }
 import ./layout { canvas_size, margin }
+import ./motion { scene_of }
+import ./playback
 import ./paint { paint, sharpness }
 import ./scene { at_rest }
 import ./session
 import ./wording { describe_stack }
 
 pub view Board() {
-  live scene = at_rest(session.game.dune)
+  live scene = if playback.act is some(act) {
+    scene_of(act, playback.progress, session.game.puzzle.order)
+  } else {
+    at_rest(session.game.dune)
+  }
 
   task repaint {
     restart on @scene
@@ -18,7 +24,7 @@ pub view Board() {
     paint(pen, @scene)
   }
 
-  <div class="board">
+  <div class="board" class.playing={playback.act is not none}>
     <canvas
       id="dune"
       width={canvas_size * sharpness}

@@ -48,8 +48,15 @@ pub fn outline(pen: CanvasRenderingContext2D, width: F64, color: Str) {
 
 // Centers capitals and digits. A font's own middle line would leave them a little high.
 pub fn write(pen: CanvasRenderingContext2D, text: Str, center: Point, size: F64, color: Str) {
-  pen.font = "700 {size}px {typeface}"
+  pen.font = font_of(size)
   pen.text_align = :center
   pen.fill_style = color
   pen.fill_text(text, center.x, center.y + size * 0.36)
 }
+
+pub fn width_of(pen: CanvasRenderingContext2D, text: Str, size: F64) -> F64 {
+  pen.font = font_of(size)
+  pen.measure_text(text).width
+}
+
+fn font_of(size: F64) -> Text { "700 {size}px {typeface}" }

@@ -20,6 +20,10 @@ pub fn Point.stepped(self, direction: Direction, distance: F64) -> Point {
   @moved(F64(direction.columns) * distance, F64(direction.rows) * distance)
 }
 
+pub fn Point.toward(self, other: Point, share: F64) -> Point {
+  @moved((other.x - @x) * share, (other.y - @y) * share)
+}
+
 pub fn center_of(cell: Cell) -> Point {
   Point {
     x: margin + (F64(column_of(cell)) + 0.5) * pitch,

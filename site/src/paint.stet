@@ -1,51 +1,48 @@
 // Paints a scene on the canvas.
 import browser
-import ./brush { cream, fill_box, fill_disc, ink, outline, trace_box, write }
+import math { tau }
+import ./brush { cream, fill_box, fill_disc, ink, outline, trace_box, width_of, write }
 import ./grid { cell_count, side }
 import ./layout {
-  Point, canvas_size, center_of, margin, pitch, rise, tile_center, tile_height, tile_width,
+  Point, canvas_size, center_of, margin, pitch, tile_center, tile_height, tile_width,
 }
-import ./scene { Scene, Sprite }
+import ./stones { paint_tile }
+import ./scene { Banner, Glow, Scene }
 
 // The canvas has this many pixels to a unit, which keeps it sharp on a dense screen.
 pub const sharpness = 2.0
-
-// A tile's color tells its height, so a stack that's ready to topple stands out.
-table Stone | face: Str | shade: Str | lip: Str {
-  low       | "#fdf0d5" | "#e9d3a8"  | "#b99a68"
-  middle    | "#f8cf7e" | "#e3b05a"  | "#b07f33"
-  high      | "#f59a4e" | "#dc7f38"  | "#a9531d"
-  full      | "#ff6b4a" | "#e0512f"  | "#a32f14"
-  gem       | "#5fe3d0" | "#3cc4b3"  | "#178578"
-}
-
-fn stone_of(sprite: Sprite) -> Stone {
-  if sprite.tile.is_gem { return :gem }
-  match sprite.level {
-    0 => :low
-    1 => :middle
-    2 => :high
-    else => :full
-  }
-}
 
 pub fn paint(pen: CanvasRenderingContext2D, scene: Scene) {
   pen.reset_transform()
   pen.scale(sharpness, sharpness)
   pen.clear_rect(0, 0, canvas_size, canvas_size)
+  pen.translate(scene.shake, scene.shake * 0.4)
   paint_labels(pen)
   paint_slope(pen)
+  for glow in scene.glows { paint_glow(pen, glow) }
   for sprite in scene.stacked { paint_tile(pen, sprite) }
+  for glow in scene.glows { paint_sound(pen, glow) }
+  for sprite in scene.flying { paint_tile(pen, sprite) }
+  for mote in scene.dust {
+    fill_disc(pen, mote.at, mote.radius, "rgb(255 232 186 / {mote.opacity})")
+  }
+
+  for banner in scene.banners { paint_banner(pen, banner) }
+}
+
+fn trace_slope(pen: CanvasRenderingContext2D, down: F64 = 0.0) {
+  width = pitch * F64(side) + 12.0
+  trace_box(pen, Point { x: canvas_size / 2.0, y: canvas_size / 2.0 + down }, width, width, 30.0)
 }
 
 fn paint_slope(pen: CanvasRenderingContext2D) {
-  middle = Point { x: canvas_size / 2.0, y: canvas_size / 2.0 }
-  width = pitch * F64(side) + 12.0
-  fill_box(pen, middle.moved(0.0, 8.0), width, width, 30.0, "#5a2a14")
+  trace_slope(pen, down: 8.0)
+  pen.fill_style = "#5a2a14"
+  pen.fill()
   sand = pen.create_linear_gradient(0, 0, canvas_size * 0.4, canvas_size)
   sand.add_color_stop(0, "#a85a2c")
   sand.add_color_stop(1, "#7a3a1e")
-  trace_box(pen, middle, width, width, 30.0)
+  trace_slope(pen)
   pen.fill_style = sand
   pen.fill()
   paint_ripples(pen)
@@ -85,31 +82,42 @@ fn paint_ripples(pen: CanvasRenderingContext2D) {
   pen.restore()
 }
 
-fn paint_tile(pen: CanvasRenderingContext2D, sprite: Sprite) {
-  stone = stone_of(sprite)
-  lip = 4.0
-  fill_box(pen, sprite.at, tile_width, tile_height, 12.0, stone.lip)
-  face = if sprite.is_covered { stone.shade } else { stone.face }
-  fill_box(pen, sprite.at.moved(0.0, -lip / 2.0), tile_width, tile_height - lip, 12.0, face)
-  letter = "{sprite.tile.letter}"
-  if sprite.is_covered {
-    write(pen, letter, sprite.at.moved(0.0, (tile_height - rise - lip) / 2.0), 17.0, ink)
-  } else {
-    write(pen, letter, sprite.at.moved(0.0, -lip / 2.0), 44.0, ink)
-  }
-
-  if sprite.tile.is_gem {
-    paint_facet(pen, sprite.at.moved(-33.0, (tile_height - rise - lip) / 2.0))
-  }
+fn paint_glow(pen: CanvasRenderingContext2D, glow: Glow) {
+  (first, last) = (center_of(glow.word.line.cell(0)), center_of(glow.word.line.cell(side - 1)))
+  (width, height) = (last.x - first.x + pitch, last.y - first.y + pitch)
+  fill_box(
+    pen,
+    first.toward(last, 0.5),
+    width,
+    height,
+    24.0,
+    "rgb(255 226 150 / {0.6 * glow.strength})",
+  )
 }
 
-// A gem has a mark as well as a color, for those who can't tell the color.
-fn paint_facet(pen: CanvasRenderingContext2D, at: Point) {
-  pen.begin_path()
-  pen.move_to(at.x, at.y - 6.0)
-  pen.line_to(at.x + 5.0, at.y)
-  pen.line_to(at.x, at.y + 6.0)
-  pen.line_to(at.x - 5.0, at.y)
-  pen.fill_style = "#0c5f56"
-  pen.fill()
+// Rings spread out from the middle of a word.
+fn paint_sound(pen: CanvasRenderingContext2D, glow: Glow) {
+  word = glow.word
+  middle = center_of(word.line.cell(word.from)).toward(center_of(word.line.cell(word.to - 1)), 0.5)
+  pen.save()
+  trace_slope(pen)
+  pen.clip()
+  for ring in 0..3 {
+    spread = glow.spread * 1.4 - 0.2 * F64(ring)
+    if not (0.0 < spread < 1.0) { continue }
+    pen.begin_path()
+    pen.arc(middle.x, middle.y, 40.0 + 480.0 * spread, 0, tau)
+    outline(pen, 14.0 * (1.0 - spread), "rgb(255 246 226 / {0.55 * (1.0 - spread)})")
+  }
+
+  pen.restore()
+}
+
+fn paint_banner(pen: CanvasRenderingContext2D, banner: Banner) {
+  (width, height) = (width_of(pen, banner.text, banner.size) + banner.size * 1.3, banner.size * 1.6)
+  pen.global_alpha = banner.opacity
+  fill_box(pen, banner.at, width, height, height / 2.0, if banner.is_gem { "#0c5f56" } else { ink })
+  outline(pen, 2.0, cream)
+  write(pen, banner.text, banner.at, banner.size, cream)
+  pen.global_alpha = 1
 }

@@ -1,5 +1,5 @@
 // Helpers for page tests. Their clock starts on March 1, 2027, whose dawn dune is in deal.tests.
-import test_tabs { BrowserTab, TestColor, css }
+import test_tabs { BrowserTab, becomes_true, css }
 import ./layout { Point, canvas_size }
 
 // The button over a cell such as "D5".
@@ -15,4 +15,10 @@ pub fn paint_at(tab: BrowserTab, x: F64, y: F64) -> Text {
 }
 
 // Drops the next letter with the mouse, and waits for the sand to settle.
-pub fn drop_on(tab: BrowserTab, name: Str) { tab.click(cell(name)) }
+pub fn drop_on(tab: BrowserTab, name: Str) {
+  tab.set_frame_rate(4)
+  tab.click(cell(name))
+  expect becomes_true(20s, () => not is_playing(tab))
+}
+
+pub fn is_playing(tab: BrowserTab) -> Bool { tab.count(css(".board.playing")) == 1 }

@@ -1,6 +1,6 @@
 // Finds the words that a dune is showing. Rows read left to right, and columns top to bottom.
 import ./dune { Dune }
-import ./grid { Cell, side }
+import ./grid { Cell, Direction, side }
 import ./words { is_word, longest, shortest }
 
 pub type Axis = row | column
@@ -17,6 +17,10 @@ pub fn Line.cell(self, place: Int) -> Cell {
     :row => @number * side + place
     :column => place * side + @number
   }
+}
+
+pub fn Line.direction(self) -> Direction {
+  if @axis == :row { :east } else { :south }
 }
 
 pub fn Line.has(self, cell: Cell) -> Bool { @place_of(cell) is not none }

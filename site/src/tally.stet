@@ -5,10 +5,10 @@ import ./session
 pub view Finds() {
   <section class="panel finds">
     <h2>"Words"</h2>
-    if session.game.finds.is_empty() {
+    if session.shown_finds.is_empty() {
       <p>"None yet. Line up three or more top letters, across or down."</p>
     }
-    <FindList finds={session.game.finds}/>
+    <FindList finds={session.shown_finds}/>
   </section>
 }
 
@@ -25,7 +25,7 @@ pub view FindList(finds: [Find]) {
 }
 
 pub view Ledger() {
-  live dune = session.game.dune
+  live dune = session.shown_dune
 
   <section class="panel ledger">
     <h2>"All {@dune.dealt.size} letters"</h2>
