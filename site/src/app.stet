@@ -3,6 +3,7 @@ import ./board { Board }
 import ./controls { Controls }
 import ./desert { Desert }
 import ./hand { Hand }
+import ./mirage { Mirage }
 import ./session
 import ./tally { Finds, Ledger }
 
@@ -13,7 +14,7 @@ view Page() {
     <main>
       <div class="beside"><Finds/><Ledger/></div>
       <div class="middle"><Board/></div>
-      <div class="beside"><Hand/><Controls/></div>
+      <div class="beside"><Hand/><Controls/><Mirage/></div>
     </main>
   </div>
 }

@@ -1,17 +1,19 @@
 // The canvas. A clear button lies over each cell, for the pointer, the keys and screen readers.
 import browser
-import ./grid { cell_count, name_of }
+import ./grid { Cell, Direction, cell_count, neighbor }
 import ./layout { canvas_size, margin }
 import ./motion { scene_of }
-import ./playback
 import ./paint { paint, sharpness }
-import ./scene { at_rest }
+import ./playback
+import ./scene { aimed, at_rest }
 import ./session
 import ./wording { describe_stack }
 
 pub view Board() {
   live scene = if playback.act is some(act) {
     scene_of(act, playback.progress, session.game.puzzle.order)
+  } else if session.preview is some(outcome) {
+    aimed(outcome.turn, session.game.puzzle.order)
   } else {
     at_rest(session.game.dune)
   }
@@ -31,20 +33,47 @@ pub view Board() {
       height={canvas_size * sharpness}
       aria-hidden="true"
     ></canvas>
-    <div
-      class="cells"
-      role="group"
-      aria-label="The dune"
-      style.inset="{100.0 * margin / canvas_size}%"
-    >
-      for cell in 0..cell_count {
-        <button
-          id="cell-{cell}"
-          class="plain"
-          aria-label={describe_stack(session.game.dune, cell)}
-          on.click={session.drop(cell)}
-        ></button>
-      }
-    </div>
+    <Cells/>
   </div>
 }
+
+view Cells() {
+  // Tab stops at this one cell, and the arrow keys reach the rest.
+  var tab_stop: Cell = cell_count / 2
+
+  fn step(cell: Cell, direction: Direction) {
+    from = session.aim?.cell else cell
+    next = neighbor(from, direction) else from
+    session.aim_at(next)
+    Window.focus("cell-{next}")
+  }
+
+  <div
+    class="cells"
+    role="group"
+    aria-label="The dune"
+    style.inset="{100.0 * margin / canvas_size}%"
+    on.pointerleave={if is_mouse(event) { session.stop_aiming() }}
+  >
+    for cell in 0..cell_count {
+      <button
+        id="cell-{cell}"
+        class="plain"
+        tabindex={if cell == @tab_stop { 0 } else { -1 }}
+        aria-label={describe_stack(session.game.dune, cell)}
+        on.click={session.press(cell)}
+        on.pointermove={if is_mouse(event) { session.aim_at(cell) }}
+        on.focus={@tab_stop = cell}
+        on.keyup.tab={session.aim_at(cell)}
+        on.keydown.enter={if event.repeat { event.prevent_default() }}
+        on.keydown.escape={session.stop_aiming()}
+        on.keydown.up.prevent={step(cell, :north)}
+        on.keydown.right.prevent={step(cell, :east)}
+        on.keydown.down.prevent={step(cell, :south)}
+        on.keydown.left.prevent={step(cell, :west)}
+      ></button>
+    }
+  </div>
+}
+
+fn is_mouse(event: PointerEvent) -> Bool { not event.touch and not event.pen }

@@ -92,8 +92,7 @@ fn random_opening(edit rng: Rng, puzzle: Puzzle, depth: Int) -> List<Cell>? {
 // The tiles of the line that the opening changes most, as they lie when its avalanche ends.
 fn line_of_travelers(puzzle: Puzzle, opening: [Cell]) -> List<Tile>? {
   before = Game.replay(puzzle, opening[..opening.size - 1])
-  turn = (try before.preview(try opening.last())).turn
-  settled = (try turn.waves.last()).after
+  settled = (try before.preview(try opening.last())).turn.settled()
   rows = lines.map(line => List.filled_by(side, place => line.cell(place)))
   cells = try rows
     .filter(row => row.all(cell => settled.top(cell) is not none))

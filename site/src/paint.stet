@@ -1,13 +1,13 @@
 // Paints a scene on the canvas.
 import browser
-import math { tau }
-import ./brush { cream, fill_box, fill_disc, ink, outline, trace_box, width_of, write }
+import ./brush { cream, fill_box, fill_disc, outline, trace_box, write }
 import ./grid { cell_count, side }
 import ./layout {
   Point, canvas_size, center_of, margin, pitch, tile_center, tile_height, tile_width,
 }
 import ./stones { paint_tile }
-import ./scene { Banner, Glow, Scene }
+import ./marks { paint_aim, paint_banner, paint_chip, paint_glow, paint_sound, paint_warning }
+import ./scene { Scene }
 
 // The canvas has this many pixels to a unit, which keeps it sharp on a dense screen.
 pub const sharpness = 2.0
@@ -20,9 +20,15 @@ pub fn paint(pen: CanvasRenderingContext2D, scene: Scene) {
   paint_labels(pen)
   paint_slope(pen)
   for glow in scene.glows { paint_glow(pen, glow) }
+  for cell in scene.will_topple { paint_warning(pen, cell) }
+  if scene.aim is some(cell) { paint_aim(pen, cell) }
   for sprite in scene.stacked { paint_tile(pen, sprite) }
-  for glow in scene.glows { paint_sound(pen, glow) }
+  within_slope(pen, () => {
+    for glow in scene.glows { paint_sound(pen, glow) }
+  })
+
   for sprite in scene.flying { paint_tile(pen, sprite) }
+  for chip in scene.chips { paint_chip(pen, chip) }
   for mote in scene.dust {
     fill_disc(pen, mote.at, mote.radius, "rgb(255 232 186 / {mote.opacity})")
   }
@@ -45,7 +51,7 @@ fn paint_slope(pen: CanvasRenderingContext2D) {
   trace_slope(pen)
   pen.fill_style = sand
   pen.fill()
-  paint_ripples(pen)
+  within_slope(pen, () => paint_ripples(pen))
   for cell in 0..cell_count {
     hollow = tile_center(cell, 0).moved(0.0, 3.0)
     fill_box(pen, hollow, tile_width + 6.0, tile_height + 2.0, 15.0, "rgb(60 20 5 / 0.3)")
@@ -66,10 +72,16 @@ fn paint_label(pen: CanvasRenderingContext2D, text: Str, at: Point) {
   write(pen, text, at, 15.0, cream)
 }
 
-// Combs the shape that was traced last with the lines that wind leaves in sand.
-fn paint_ripples(pen: CanvasRenderingContext2D) {
+fn within_slope(pen: CanvasRenderingContext2D, draw: fn()) {
   pen.save()
+  trace_slope(pen)
   pen.clip()
+  draw()
+  pen.restore()
+}
+
+// The lines that wind leaves in sand.
+fn paint_ripples(pen: CanvasRenderingContext2D) {
   pen.begin_path()
   for ripple in 0..30 {
     y = F64(ripple) * 26.0
@@ -79,45 +91,4 @@ fn paint_ripples(pen: CanvasRenderingContext2D) {
   }
 
   outline(pen, 3.0, "rgb(255 205 150 / 0.1)")
-  pen.restore()
-}
-
-fn paint_glow(pen: CanvasRenderingContext2D, glow: Glow) {
-  (first, last) = (center_of(glow.word.line.cell(0)), center_of(glow.word.line.cell(side - 1)))
-  (width, height) = (last.x - first.x + pitch, last.y - first.y + pitch)
-  fill_box(
-    pen,
-    first.toward(last, 0.5),
-    width,
-    height,
-    24.0,
-    "rgb(255 226 150 / {0.6 * glow.strength})",
-  )
-}
-
-// Rings spread out from the middle of a word.
-fn paint_sound(pen: CanvasRenderingContext2D, glow: Glow) {
-  word = glow.word
-  middle = center_of(word.line.cell(word.from)).toward(center_of(word.line.cell(word.to - 1)), 0.5)
-  pen.save()
-  trace_slope(pen)
-  pen.clip()
-  for ring in 0..3 {
-    spread = glow.spread * 1.4 - 0.2 * F64(ring)
-    if not (0.0 < spread < 1.0) { continue }
-    pen.begin_path()
-    pen.arc(middle.x, middle.y, 40.0 + 480.0 * spread, 0, tau)
-    outline(pen, 14.0 * (1.0 - spread), "rgb(255 246 226 / {0.55 * (1.0 - spread)})")
-  }
-
-  pen.restore()
-}
-
-fn paint_banner(pen: CanvasRenderingContext2D, banner: Banner) {
-  (width, height) = (width_of(pen, banner.text, banner.size) + banner.size * 1.3, banner.size * 1.6)
-  pen.global_alpha = banner.opacity
-  fill_box(pen, banner.at, width, height, height / 2.0, if banner.is_gem { "#0c5f56" } else { ink })
-  outline(pen, 2.0, cream)
-  write(pen, banner.text, banner.at, banner.size, cream)
-  pen.global_alpha = 1
 }

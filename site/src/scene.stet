@@ -1,8 +1,9 @@
 // What the canvas shows at one moment, as plain values that a test can read.
 import ./dune { Dune, Tile, full_height }
-import ./grid { Cell }
-import ./layout { Point, tile_center }
+import ./grid { Cell, Direction, Order }
+import ./layout { Point, center_of, pitch, tile_center }
 import ./reading { Word }
+import ./turn { Turn }
 
 pub data Sprite {
   tile: Tile,
@@ -24,17 +25,46 @@ pub data Glow { word: Word, strength: F64, spread: F64 }
 
 pub data Banner { text: Text, at: Point, size: F64, is_gem: Bool = false, opacity: F64 = 1.0 }
 
+// A small token that shows where a letter is about to go.
+pub data Chip { tile: Tile, at: Point, direction: Direction? = none }
+
 // Each list goes from back to front.
 pub data Scene {
   glows: List<Glow> = [],
+  aim: Cell? = none,
+  will_topple: List<Cell> = [],
   stacked: List<Sprite> = [],
   flying: List<Sprite> = [],
+  chips: List<Chip> = [],
   dust: List<Mote> = [],
   banners: List<Banner> = [],
   shake: F64 = 0.0,
 }
 
 pub fn at_rest(dune: Dune) -> Scene { Scene { stacked: stacked_on(dune) } }
+
+// The dune as it is now, marked with what a drop would do to it.
+pub fn aimed(turn: Turn, order: Order) -> Scene {
+  Scene {
+    ..at_rest(turn.before),
+    glows: turn.first_words().map(word => Glow { word, strength: 0.8, spread: 0.0 }),
+    aim: turn.cell,
+    will_topple: turn.waves.flat_map(wave => wave.cells),
+    chips: chips_for(turn, order),
+  }
+}
+
+fn chips_for(turn: Turn, order: Order) -> List<Chip> {
+  center = center_of(turn.cell)
+  if turn.waves.is_empty() {
+    return [Chip { tile: turn.tile, at: center.moved(40.0, -40.0) }]
+  }
+
+  leaving = turn.landed().stacks[turn.cell].reversed()
+  List.filled_by(full_height, at => {
+    Chip { tile: leaving[at], at: center.stepped(order[at], 0.56 * pitch), direction: order[at] }
+  })
+}
 
 // Leaves out the tiles that are leaving the `toppling` stacks.
 pub fn stacked_on(dune: Dune, toppling: [Cell] = []) -> List<Sprite> {

@@ -34,6 +34,12 @@ pub fn Turn.landed(self) -> Dune {
   landed
 }
 
+// The dune when the avalanche has ended, before anything booms.
+pub fn Turn.settled(self) -> Dune { @booms.first()?.before else @after }
+
+// The words that the settled dune shows, which leaves out any echoes.
+pub fn Turn.first_words(self) -> List<Word> { @booms.first()?.words else [] }
+
 pub fn play(before: Dune, cell: Cell, tile: Tile, order: Order) -> Turn {
   claim terminates
   claim result.before == before and result.cell == cell and result.tile == tile

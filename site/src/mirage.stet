@@ -1,0 +1,82 @@
+// The preview: what the dune would look like after the drop that's being aimed.
+import ./dune { Dune }
+import ./game { Outcome }
+import ./grid { cell_count, name_of }
+import ./reading { Word }
+import ./session
+import ./tally { FindList }
+import ./wording { summary_of }
+
+pub view Mirage() {
+  <section class="panel mirage">
+    <div class="pictures" aria-hidden="true">
+      if session.preview is some(outcome) {
+        turn = outcome.turn
+        <Miniature
+          class="settled"
+          caption="It settles"
+          dune={turn.settled()}
+          earlier={turn.before}
+          words={turn.first_words()}
+        />
+        <Miniature
+          class="final"
+          caption={if turn.booms.is_empty() { "No boom" } else { "After the boom" }}
+          dune={turn.after}
+          earlier={turn.settled()}
+        />
+      } else {
+        <Miniature caption="It settles"/>
+        <Miniature caption="After the boom"/>
+      }
+    </div>
+    <div class="reading" role="status">
+      if session.preview is some(outcome) {
+        <Forecast outcome={outcome}/>
+      } else {
+        <h2>"Mirage"</h2>
+        if session.game.is_over() {
+          <p>"Undo a drop to try another way."</p>
+        } else {
+          <p>"Point at a stack, or tap it, to see the drop before you make it."</p>
+        }
+      }
+    </div>
+  </section>
+}
+
+view Forecast(outcome: Outcome) {
+  <h2>"Mirage: {outcome.turn.tile.letter} on {name_of(outcome.turn.cell)}"</h2>
+  <p class="summary">{summary_of(outcome)}</p>
+  <FindList finds={outcome.finds}/>
+  if session.aim?.is_tapped == true { <p class="again">"Tap it again to drop."</p> }
+}
+
+// Shows the top letters. Those that are the same as `earlier` are faded.
+view Miniature(
+  caption: Str,
+  dune: Dune? = none,
+  earlier: Dune? = none,
+  words: [Word] = [],
+  ...figure,
+) {
+  <figure ...>
+    <div class="stacks">
+      for cell in 0..cell_count {
+        if dune is some(shown) and shown.top(cell) is some(top) {
+          <span
+            class="tile height-{shown.stacks[cell].size}"
+            class.gem={top.is_gem}
+            class.same={earlier?.stacks[cell] == shown.stacks[cell]}
+            class.word={words.any(word => word.covers(cell))}
+          >
+            "{top.letter}"
+          </span>
+        } else {
+          <span class="bare"></span>
+        }
+      }
+    </div>
+    <figcaption>{caption}</figcaption>
+  </figure>
+}
