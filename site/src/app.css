@@ -1,9 +1,4 @@
-header {
-  padding: 0.75rem 1.5rem;
-  color: var(--sky-ink);
-}
-
-main {
+.playfield {
   display: grid;
   grid-template-columns: 16rem minmax(0, clamp(28rem, 100dvh - 6rem, 54rem)) 18rem;
   justify-content: center;

@@ -1,20 +1,25 @@
 // The Booming Dune: a daily puzzle of letters, sand and chain reactions.
+import widgets/tabs
 import ./board { Board }
 import ./controls { Controls }
 import ./desert { Desert }
 import ./hand { Hand }
+import ./masthead { Masthead }
 import ./mirage { Mirage }
 import ./session
+import ./stars { Goals }
 import ./tally { Finds, Ledger }
 
 view Page() {
   <div class="page light {session.stage.name}">
     <Desert/>
-    <header><h1>"The Booming Dune"</h1></header>
+    <Masthead/>
     <main>
-      <div class="beside"><Finds/><Ledger/></div>
-      <div class="middle"><Board/></div>
-      <div class="beside"><Hand/><Controls/><Mirage/></div>
+      <tabs.Panel id="stages" class="playfield">
+        <div class="beside"><Goals/><Finds/><Ledger/></div>
+        <div class="middle"><Board/></div>
+        <div class="beside"><Hand/><Controls/><Mirage/></div>
+      </tabs.Panel>
     </main>
   </div>
 }

@@ -7,11 +7,11 @@ import time { Date }
 import ./day { Stage, buried_word, serial_of }
 import ./dune { Dune, Tile, full_height }
 import ./game { Game, Puzzle }
+import ./goals { Goal }
 import ./grid { Cell, Direction, Order, cell_count, side }
 import ./reading { lines }
 
 pub const hand_size = 5
-pub const words_wanted = 5
 
 // Letters that make words easily come up more often.
 const bag: Str = "AAAAAAAAAAEEEEEEEEEEEEIIIIIIOOOOOOOOUUUSSSSSSSTTTTTTTTRRRRRRLLLLLNNNNNNDDDDDPPPPMMMCCCHHBBGGGWWFKY"
@@ -29,7 +29,7 @@ pub type Deal { pub readonly puzzle: Puzzle, pub readonly trail: List<Cell>, pub
   claim reaches_goals(Game.replay(@puzzle, @trail), @par)
 
 fn reaches_goals(game: Game, par: Int) -> Bool {
-  game.has_found_buried() and game.finds.size >= words_wanted and game.score() >= par
+  Goal.all.all(goal => goal.is_met(game.finds, par))
 }
 
 pub fn deal(day: Date, stage: Stage) -> Deal {

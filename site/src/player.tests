@@ -22,3 +22,12 @@ pub fn drop_on(tab: BrowserTab, name: Str) {
 }
 
 pub fn is_playing(tab: BrowserTab) -> Bool { tab.count(css(".board.playing")) == 1 }
+
+// `stage` is "dawn", "noon" or "dusk".
+pub fn open_dune(tab: BrowserTab, stage: Str) {
+  tab.click(css("[role=tab]:nth-child({(["dawn", "noon", "dusk"].find(stage) else never) + 1})"))
+}
+
+pub fn stars_on_tabs(tab: BrowserTab) -> List<Int> {
+  List.filled_by(3, at => tab.count(css("[role=tab]:nth-child({at + 1}) .earned")))
+}

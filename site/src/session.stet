@@ -1,22 +1,27 @@
 // The dune that's open, and what the player is doing with it.
 import locale
+import storage
 import ./acts { acts_of }
 import ./day { Stage, first_day }
 import ./deal { deal }
 import ./game { Game }
+import ./goals { goals_met }
 import ./grid { Cell }
 import ./playback
+import ./progress { Progress }
+
+// If another tab plays on, what's being played out here no longer leads to the saved game.
+live saved = storage.slot("progress", Progress {}, on.outside_change: playback.skip())
 
 pub var day = locale.local_date(Clock.now()) else first_day
-pub var stage = Stage.dawn
-var drops = List<Cell>()
+pub var stage = @saved.value.latest_stage(@day)
 
 // The cell whose drop is being previewed. A finger can't hover, so it aims with a first tap.
 pub data Aim { cell: Cell, is_tapped: Bool = false }
 pub var aim: Aim? = none
 
 pub live dealt = deal(@day, @stage)
-pub live game = Game.replay(@dealt.puzzle, @drops)
+pub live game = Game.replay(@dealt.puzzle, @saved.value.record(@day, @stage).drops)
 
 pub live preview = if playback.act is none and @aim is some(aim) {
   @game.preview(aim.cell)
@@ -25,6 +30,9 @@ pub live preview = if playback.act is none and @aim is some(aim) {
 }
 
 // The panels keep pace with the playback, so that they don't give away how a drop ends.
+var progress_before_drop = Progress {}
+pub live shown_progress = if playback.act is none { @saved.value } else { @progress_before_drop }
+pub live shown_record = @shown_progress.record(@day, @stage)
 pub live shown_dune = playback.act?.before else @game.dune
 pub live shown_finds = @game.finds[..@game.finds.size - (playback.act?.words_to_come else 0)]
 
@@ -48,16 +56,30 @@ pub fn press(cell: Cell) {
 fn drop(cell: Cell) {
   var played = copy @game
   outcome = played.drop(cell) else return
-  @drops = played.drops
+  @progress_before_drop = @saved.value
+  save(played)
   playback.perform(acts_of(outcome))
 }
 
-pub fn undo() {
+pub fn undo() { go_back_to(max(@game.drops.size - 1, 0)) }
+
+pub fn start_over() { go_back_to(0) }
+
+fn go_back_to(drop_count: Int) {
   playback.skip()
-  _ = @drops.pop()
+  save(Game.replay(@dealt.puzzle, @game.drops[..drop_count]))
 }
 
-pub fn start_over() {
+fn save(played: Game) {
+  (on_day, at_stage, met) = (@day, @stage, goals_met(played.finds, @dealt.par))
+  score = u32(played.score())
+  @saved.change(
+    it => it.change(on_day, at_stage, record => record.update(played.drops, score, met))
+  )
+}
+
+pub fn open_stage(chosen: Stage) {
   playback.skip()
-  @drops.clear()
+  stop_aiming()
+  @stage = chosen
 }

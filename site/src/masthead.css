@@ -1,0 +1,44 @@
+header {
+  display: grid;
+  grid-template-columns: 1fr auto 1fr;
+  align-items: center;
+  gap: 0.5rem 1rem;
+  max-width: 90rem;
+  margin: 0 auto;
+  padding: 0.6rem 1rem 0;
+  color: var(--sky-ink);
+}
+
+h1 {
+  margin: 0;
+  color: inherit;
+  font-size: 1.7rem;
+  line-height: 1.15;
+}
+
+.stages {
+  display: flex;
+  gap: 0.2rem;
+  padding: 0.25rem;
+  border: 0;
+  border-radius: 1rem;
+  background: rgb(255 246 228 / 0.8);
+  box-shadow: none;
+}
+
+.stages :global([role="tab"]) {
+  flex: 1;
+  justify-content: center;
+  gap: 0.4rem;
+  margin: 0;
+  padding: 0.45rem 0.8rem;
+  border: 0;
+  border-radius: 0.75rem;
+  box-shadow: none;
+  color: var(--ink);
+}
+
+.stages :global([aria-selected="true"]) {
+  background: var(--ink);
+  color: var(--paper);
+}

@@ -1,0 +1,42 @@
+// What's saved of each dune that has been played.
+import json { Json }
+import time { Date }
+import ./day { Stage }
+import ./goals { Goal }
+import ./grid { Cell }
+
+// `drops` is the try that's under way. The best score and the stars are from any try.
+pub data Record is Json { drops: List<Cell> = [], best: u32 = 0, stars: List<Goal> = [] }
+
+pub fn Record.star_count(self) -> Int { Goal.all.count(goal => @stars.has(goal)) }
+
+pub fn Record.update(edit self, drops: [Cell], score: u32, met: [Goal]) {
+  claim @drops == drops
+
+  // Undo, Reset or a worse try never takes away a star or a best score.
+  claim @best == max(old @best, score)
+  claim every goal: Goal {
+    @stars.has(goal) == ((old @stars).has(goal) or met.has(goal))
+  }
+
+  @drops = drops
+  @best = max(@best, score)
+  @stars = Goal.all.filter(goal => @stars.has(goal) or met.has(goal))
+}
+
+pub data Progress is Json { records: Map<Text, Record> = Map() }
+
+fn key_of(day: Date, stage: Stage) -> Text { "{day} {stage.name}" }
+
+pub fn Progress.record(self, day: Date, stage: Stage) -> Record {
+  @records.get(key_of(day, stage)) else Record {}
+}
+
+pub fn Progress.change(edit self, day: Date, stage: Stage, make_change: fn(edit Record)) {
+  make_change(edit @records.get_or_insert(key_of(day, stage), Record {}))
+}
+
+// Where to pick a day up again.
+pub fn Progress.latest_stage(self, day: Date) -> Stage {
+  Stage.all.last_where(stage => not @record(day, stage).drops.is_empty()) else :dawn
+}

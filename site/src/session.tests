@@ -1,0 +1,87 @@
+import test_tabs { BrowserTab, css, open_blank_tab, open_tab, wait }
+import ./player { cell, drop_on, is_playing, open_dune, stack_at, stars_on_tabs }
+
+with test_tabs
+
+fn earned(tab: BrowserTab) -> List<Bool> {
+  List.filled_by(3, at => tab.count(css(".goals li:nth-child({at + 1}) .earned")) == 1)
+}
+
+fn score(tab: BrowserTab) -> Text { tab.texts(css(".score strong, .score small")).join(", ") }
+
+test "the goals are stated, and each earns its own star, but not before it's been seen" {
+  set_time_limit(120s)
+  tab = open_tab("/")
+  expect tab.texts(css(".goals li")) == [
+    "Line up the gems R U I N S It can be done in 1 drop.",
+    "Boom 5 words (0 so far)",
+    "Score 339",
+  ]
+
+  tab.click(cell("D5"))
+  expect earned(tab) == [false, false, false] and score(tab) == "0"
+  tab.click(cell("D5"))
+  expect earned(tab) == [true, false, false] and score(tab) == "186, Best 186"
+  for name in ["C3", "A1", "D5"] { drop_on(tab, name) }
+  expect earned(tab) == [true, true, false] and tab.is_visible("(8 so far)")
+  drop_on(tab, "B2")
+  expect score(tab) == "339, Best 339" and stars_on_tabs(tab) == [3, 0, 0]
+}
+
+test "Reset keeps the stars and the best score" {
+  tab = open_tab("/")
+  drop_on(tab, "D5")
+  tab.click("Reset")
+  drop_on(tab, "C3")
+  expect score(tab) == "70, Best 186" and earned(tab) == [true, false, false]
+}
+
+test "a reload in the middle of a drop keeps it, and comes back to the same dune" {
+  tab = open_tab("/")
+  open_dune(tab, "noon")
+  tab.click(cell("C3"))
+  tab.reload()
+  expect tab.texts(css(".hand .tile")) == ["T", "N", "A", "O"]
+  expect tab.is_visible("Score 304")
+}
+
+test "each dune has its own game, and leaving one stops its avalanche" {
+  tab = open_tab("/")
+  tab.click(cell("D5"))
+  open_dune(tab, "dusk")
+  expect not is_playing(tab) and score(tab) == "0" and tab.is_disabled("Undo")
+  expect tab.texts(css(".hand .tile")) == ["A", "E", "A", "E", "E"]
+  expect tab.is_visible("It can be done in 3 drops.") and stars_on_tabs(tab) == [1, 0, 0]
+  open_dune(tab, "dawn")
+  expect score(tab) == "186, Best 186"
+}
+
+test "two tabs play one game, even if one undoes a drop that the other is playing out" {
+  first = open_tab("/")
+  second = open_tab("/")
+  first.click(cell("D5"))
+  wait(100ms)
+  expect is_playing(first) and score(second) == "186, Best 186"
+  second.click("Undo")
+  wait(100ms)
+  expect not is_playing(first) and score(first) == "0, Best 186"
+}
+
+test "a saved game that's damaged is started afresh, and one that's too long is cut short" {
+  tab = open_blank_tab()
+  tab.store(:local, "progress", `{"records":{"2027-03-01 dawn":{"drops":[99]}}}`)
+  tab.visit("/")
+  expect tab.texts(css(".hand .tile")).size == 5
+  tab.store(:local, "progress", `{"records":{"2027-03-01 dawn":{"drops":[23,12,0,23,6,1,1]}}}`)
+  tab.reload()
+  tab.click("Undo")
+  expect tab.texts(css(".hand .tile")) == ["I"]
+}
+
+test "the game goes on when nothing can be saved" {
+  tab = open_tab("/")
+  tab.set_storage_full(true)
+  drop_on(tab, "C3")
+  drop_on(tab, "A1")
+  expect tab.texts(css(".hand .tile")) == ["R", "A", "I"]
+}

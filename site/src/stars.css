@@ -1,0 +1,73 @@
+.score {
+  display: grid;
+  grid-template-columns: auto 1fr;
+  align-items: baseline;
+  padding-bottom: 0.6rem;
+}
+
+.score h2 {
+  grid-column: 1 / -1;
+  margin: 0;
+}
+
+.score strong { font: 700 2.8rem/1.1 var(--font-heading); font-variant-numeric: lining-nums; }
+.score small { text-align: right; }
+
+small {
+  color: var(--soft-ink);
+  font-size: 0.75rem;
+  font-weight: 400;
+}
+
+ul {
+  display: grid;
+  gap: 0.55rem;
+  margin: 0;
+  padding: 0.75rem 0 0;
+  border-top: 1px solid var(--well);
+  font-size: 0.9rem;
+  list-style: none;
+}
+
+li {
+  display: flex;
+  align-items: start;
+  gap: 0.5rem;
+  margin: 0;
+}
+
+li .star { font-size: 1.2rem; }
+
+.buried {
+  display: grid;
+  gap: 0.25rem;
+}
+
+.gems {
+  display: flex;
+  gap: 0.2rem;
+}
+
+.gems .tile {
+  width: 1.75em;
+  height: 1.75em;
+  font-size: 1.1rem;
+}
+
+.stars, .star { display: inline-flex; }
+.star { color: #a98a66; }
+
+.star.earned {
+  color: #a9531d;
+  animation: earn 0.6s;
+}
+
+.star.earned :global(svg) { fill: #ffc233; }
+
+@keyframes earn {
+  40% { transform: scale(1.6) rotate(20deg); }
+}
+
+@media (prefers-reduced-motion: reduce) {
+  .star.earned { animation: none; }
+}

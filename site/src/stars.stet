@@ -1,0 +1,64 @@
+// The score, and the three goals.
+import icons { Icon }
+import ./goals { Goal, words_wanted }
+import ./progress { Record }
+import ./scoring { total_of }
+import ./session
+
+pub view Goals() {
+  live finds = session.shown_finds
+  live record = session.shown_record
+
+  <section class="panel goals">
+    <div class="score">
+      <h2>"Score"</h2>
+      <strong>"{total_of(@finds)}"</strong>
+      if @record.best > 0 { <small>"Best {@record.best}"</small> }
+    </div>
+    <ul aria-label="Goals">
+      for goal in Goal.all {
+        <li>
+          <Star is_earned={@record.stars.has(goal)}/>
+          match goal {
+            :buried => <BuriedWord/>
+            :words => <span>
+              "Boom {words_wanted} words " <small>"({@finds.size} so far)"</small>
+            </span>
+            :par => <span>"Score {session.dealt.par}"</span>
+          }
+        </li>
+      }
+    </ul>
+  </section>
+}
+
+view BuriedWord() {
+  live word = session.dealt.puzzle.buried
+
+  <span class="buried">
+    "Line up the gems"
+    <span class="gems" role="img" aria-label={@word}>
+      for at in 0..@word.size { <span class="tile gem">{@word[at..at + 1]}</span> }
+    </span>
+    <small>"It can be done in {session.stage.depth.with_noun("drop", "drops")}."</small>
+  </span>
+}
+
+view Star(is_earned: Bool) {
+  <span
+    class="star"
+    class.earned={is_earned}
+    role="img"
+    aria-label={if is_earned { "Earned" } else { "Not yet earned" }}
+  >
+    <Icon name={icons.star}/>
+  </span>
+}
+
+pub view StarRow(record: Record) {
+  live count = record.star_count()
+
+  <span class="stars" role="img" aria-label={@count.with_noun("star", "stars")}>
+    for at in 0..Goal.all.size { <Star is_earned={at < @count}/> }
+  </span>
+}
