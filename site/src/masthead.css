@@ -42,3 +42,30 @@ h1 {
   background: var(--ink);
   color: var(--paper);
 }
+
+.days {
+  display: flex;
+  align-items: center;
+  margin: 0 0 0 -0.4rem;
+  color: inherit;
+  font-size: 0.85rem;
+  white-space: nowrap;
+}
+
+.days button {
+  display: grid;
+  place-items: center;
+  width: auto;
+  min-width: 1.75rem;
+  height: 1.75rem;
+  border-radius: 0.5rem;
+  color: inherit;
+}
+
+.days button:disabled { opacity: 0.35; }
+
+.days .today {
+  padding: 0 0.5rem;
+  background: var(--paper);
+  color: var(--ink);
+}

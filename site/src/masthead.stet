@@ -1,12 +1,15 @@
-// The title, and the choice of dune.
+// The title, and the choice of day and dune.
+import icons { Icon }
+import locale
 import widgets/tabs
-import ./day { Stage }
+import ./calendar
+import ./day { Stage, first_day, number_of }
 import ./session
 import ./stars { StarRow }
 
 pub view Masthead() {
   <header>
-    <hgroup><h1>"The Booming Dune"</h1></hgroup>
+    <hgroup><h1>"The Booming Dune"</h1><Days/></hgroup>
     <tabs.Tabs
       id="stages"
       class="stages"
@@ -21,4 +24,30 @@ pub view Masthead() {
       }
     </tabs.Tabs>
   </header>
+}
+
+view Days() {
+  live is_past = session.day < calendar.today
+
+  fn step(days: Int) {
+    if session.day.plus_days(days) is some(day) { session.open_day(day) }
+  }
+
+  <div class="days">
+    <button
+      class="plain"
+      aria-label="Previous day"
+      disabled={session.day <= first_day}
+      on.click={step(-1)}
+    >
+      <Icon name={icons.chevron_left}/>
+    </button>
+    <span class="date">"No. {number_of(session.day)} · {locale.date(session.day)}"</span>
+    <button class="plain" aria-label="Next day" disabled={not @is_past} on.click={step(1)}>
+      <Icon name={icons.chevron_right}/>
+    </button>
+    if @is_past {
+      <button class="plain today" on.click={session.open_day(calendar.today)}>"Today"</button>
+    }
+  </div>
 }

@@ -1,7 +1,8 @@
 // The dune that's open, and what the player is doing with it.
-import locale
 import storage
+import time { Date }
 import ./acts { acts_of }
+import ./calendar
 import ./day { Stage, first_day }
 import ./deal { deal }
 import ./game { Game }
@@ -13,7 +14,7 @@ import ./progress { Progress }
 // If another tab plays on, what's being played out here no longer leads to the saved game.
 live saved = storage.slot("progress", Progress {}, on.outside_change: playback.skip())
 
-pub var day = locale.local_date(Clock.now()) else first_day
+pub var day = calendar.today
 pub var stage = @saved.value.latest_stage(@day)
 
 // The cell whose drop is being previewed. A finger can't hover, so it aims with a first tap.
@@ -82,4 +83,11 @@ pub fn open_stage(chosen: Stage) {
   playback.skip()
   stop_aiming()
   @stage = chosen
+}
+
+// Any day can be played, from the first to today.
+pub fn open_day(chosen: Date) {
+  if not (first_day <= chosen <= calendar.today) { return }
+  @day = chosen
+  open_stage(@saved.value.latest_stage(chosen))
 }

@@ -1,0 +1,36 @@
+import test_tabs { BrowserTab, css, open_blank_tab, open_tab, wait }
+import ./player { cell, drop_on, is_playing, stars_on_tabs }
+
+with test_tabs
+
+fn date(tab: BrowserTab) -> Text { tab.texts(css(".date")).join("") }
+
+test "an earlier day has its own dunes and stars, and tomorrow's can't be seen" {
+  tab = open_tab("/")
+  expect date(tab) == "No. 60 · Mar 1, 2027" and tab.is_disabled("Next day")
+  expect not tab.is_visible("Today")
+  tab.click(cell("D5"))
+  tab.click("Previous day")
+  expect date(tab) == "No. 59 · Feb 28, 2027" and not is_playing(tab)
+  expect tab.name_of(css(".gems")) == "SHADE"
+  expect stars_on_tabs(tab) == [0, 0, 0] and tab.is_disabled("Undo")
+  tab.click("Today")
+  expect tab.name_of(css(".gems")) == "RUINS" and stars_on_tabs(tab) == [1, 0, 0]
+}
+
+test "the day is the player's own, and midnight doesn't take away a game" {
+  set_time_limit(120s)
+  tab = open_blank_tab()
+
+  // It's just after eleven at night there.
+  tab.set_time_zone("Pacific/Honolulu")
+  tab.visit("/")
+  expect date(tab) == "No. 59 · Feb 28, 2027"
+  drop_on(tab, "C3")
+  tab.hide()
+  wait(61m)
+  tab.show()
+  expect date(tab) == "No. 59 · Feb 28, 2027" and tab.count(css(".hand .tile")) == 4
+  tab.click("Today")
+  expect date(tab) == "No. 60 · Mar 1, 2027" and tab.count(css(".hand .tile")) == 5
+}
