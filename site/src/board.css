@@ -17,6 +17,7 @@ canvas {
 }
 
 .cells button {
+  position: relative;
   min-width: 0;
   min-height: 0;
   padding: 0;
@@ -32,3 +33,22 @@ canvas {
 }
 
 .playing .cells button { cursor: default; }
+
+.tracks {
+  position: absolute;
+  inset: 0;
+  border: 4px dashed var(--gem);
+  border-radius: inherit;
+}
+
+.tracks :global(svg) {
+  position: absolute;
+  top: -12%;
+  left: -12%;
+  width: 38%;
+  height: 38%;
+  padding: 6%;
+  border-radius: 50%;
+  background: var(--gem-ink);
+  color: white;
+}

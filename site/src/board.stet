@@ -1,5 +1,6 @@
 // The canvas. A clear button lies over each cell, for the pointer, the keys and screen readers.
 import browser
+import icons { Icon }
 import ./grid { Cell, Direction, cell_count, neighbor }
 import ./layout { canvas_size, margin }
 import ./motion { scene_of }
@@ -71,7 +72,11 @@ view Cells() {
         on.keydown.right.prevent={step(cell, :east)}
         on.keydown.down.prevent={step(cell, :south)}
         on.keydown.left.prevent={step(cell, :west)}
-      ></button>
+      >
+        if session.hint == :drop_on(cell) {
+          <span class="tracks"><Icon name={icons.paw_print}/></span>
+        }
+      </button>
     }
   </div>
 }

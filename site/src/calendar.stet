@@ -14,4 +14,6 @@ task follow_clock {
 }
 
 // A clock that's set far back still gets a dune.
-fn read_date() -> Date { max(locale.local_date(Clock.now()) else first_day, first_day) }
+fn read_date() -> Date {
+  max(locale.local_date(Clock.now()) else first_day, first_day)
+}

@@ -1,4 +1,7 @@
+// Undo, Reset and Hint.
 import icons { Icon }
+import ./grid { name_of }
+import ./hints { Hint }
 import ./session
 
 pub view Controls() {
@@ -11,5 +14,18 @@ pub view Controls() {
     <button disabled={@is_fresh} on.click={session.start_over()}>
       <Icon name={icons.rotate_ccw}/>"Reset"
     </button>
+    <button disabled={session.game.drops == session.dealt.trail} on.click={session.ask_for_hint()}>
+      <Icon name={icons.paw_print}/>"Hint"
+    </button>
+    <div role="status">
+      if session.hint is some(hint) { <p class="hint">{advice(hint)}</p> }
+    </div>
   </div>
+}
+
+fn advice(hint: Hint) -> Text {
+  match hint {
+    :drop_on(cell) => "A fox's tracks lead to {name_of(cell)}."
+    :undo(drops) => "Undo {drops.with_noun("drop", "drops")} to pick up the fox's tracks."
+  }
 }

@@ -6,7 +6,12 @@ import ./goals { Goal }
 import ./grid { Cell }
 
 // `drops` is the try that's under way. The best score and the stars are from any try.
-pub data Record is Json { drops: List<Cell> = [], best: u32 = 0, stars: List<Goal> = [] }
+pub data Record is Json {
+  drops: List<Cell> = [],
+  best: u32 = 0,
+  stars: List<Goal> = [],
+  had_hint: Bool = false,
+}
 
 pub fn Record.star_count(self) -> Int { Goal.all.count(goal => @stars.has(goal)) }
 

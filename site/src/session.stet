@@ -8,6 +8,7 @@ import ./deal { deal }
 import ./game { Game }
 import ./goals { goals_met }
 import ./grid { Cell }
+import ./hints { hint_for }
 import ./playback
 import ./progress { Progress }
 
@@ -29,6 +30,10 @@ pub live preview = if playback.act is none and @aim is some(aim) {
 } else {
   none
 }
+
+// A hint stays up through any Undo that it asks for, until the next drop.
+var is_hinting = false
+pub live hint = if @is_hinting { hint_for(@dealt.trail, @game.drops) } else { none }
 
 // The panels keep pace with the playback, so that they don't give away how a drop ends.
 var progress_before_drop = Progress {}
@@ -57,6 +62,7 @@ pub fn press(cell: Cell) {
 fn drop(cell: Cell) {
   var played = copy @game
   outcome = played.drop(cell) else return
+  @is_hinting = false
   @progress_before_drop = @saved.value
   save(played)
   playback.perform(acts_of(outcome))
@@ -79,9 +85,18 @@ fn save(played: Game) {
   )
 }
 
+pub fn ask_for_hint() {
+  playback.skip()
+  if hint_for(@dealt.trail, @game.drops) is none { return }
+  @is_hinting = true
+  (on_day, at_stage) = (@day, @stage)
+  @saved.change(it => it.change(on_day, at_stage, record => record.had_hint = true))
+}
+
 pub fn open_stage(chosen: Stage) {
   playback.skip()
   stop_aiming()
+  @is_hinting = false
   @stage = chosen
 }
 

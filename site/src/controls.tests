@@ -1,0 +1,32 @@
+import test_tabs { css, open_tab }
+import ./player { cell, drop_on, open_dune, stars_on_tabs }
+
+with test_tabs
+
+test "following the hints earns all three stars on the hardest dune" {
+  set_time_limit(120s)
+  tab = open_tab("/")
+  open_dune(tab, "dusk")
+  for _ in 0..5 {
+    expect tab.count(css(".tracks")) == 0
+    tab.click("Hint")
+    (marked, _) = tab.name_of(css("button:has(.tracks)")).cut(':')
+    expect tab.is_visible("A fox's tracks lead to {marked}.")
+    drop_on(tab, marked)
+  }
+
+  expect stars_on_tabs(tab) == [0, 0, 3] and tab.is_disabled("Hint")
+}
+
+test "off the trail, a hint counts down the drops to undo, and goes when the dune is left" {
+  tab = open_tab("/")
+  for name in ["A2", "A3"] { drop_on(tab, name) }
+  tab.click("Hint")
+  expect tab.is_visible("Undo 2 drops to pick up the fox's tracks.")
+  tab.click("Undo")
+  expect tab.is_visible("Undo 1 drop to pick up the fox's tracks.")
+  tab.click("Undo")
+  expect tab.is_visible("A fox's tracks lead to D5.")
+  open_dune(tab, "noon")
+  expect tab.count(css(".hint, .tracks")) == 0
+}
