@@ -1,5 +1,6 @@
 // The Booming Dune: a daily puzzle of letters, sand and chain reactions.
 import widgets/tabs
+import widgets/toasts
 import ./board { Board }
 import ./controls { Controls }
 import ./desert { Desert }
@@ -21,5 +22,6 @@ view Page() {
         <div class="beside"><Hand/><Controls/><Mirage/></div>
       </tabs.Panel>
     </main>
+    <toasts.ToastList/>
   </div>
 }

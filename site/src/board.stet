@@ -1,6 +1,7 @@
 // The canvas. A clear button lies over each cell, for the pointer, the keys and screen readers.
 import browser
 import icons { Icon }
+import ./finish { Finish }
 import ./grid { Cell, Direction, cell_count, neighbor }
 import ./layout { canvas_size, margin }
 import ./motion { scene_of }
@@ -35,6 +36,7 @@ pub view Board() {
       aria-hidden="true"
     ></canvas>
     <Cells/>
+    if session.game.is_over() and playback.act is none { <Finish/> }
   </div>
 }
 

@@ -1,0 +1,42 @@
+.veil {
+  position: absolute;
+  inset: 0;
+  display: grid;
+  place-items: center;
+}
+
+.finish {
+  display: grid;
+  justify-items: center;
+  gap: 0.2rem;
+  width: min(21rem, 84%);
+  padding: 1.25rem;
+  box-shadow: 0 0.75rem 3rem rgb(40 12 0 / 0.6);
+  text-align: center;
+  animation: arrive 0.4s;
+}
+
+.earned-here { font-size: 2.2rem; line-height: 1; }
+strong { font: 700 2rem/1.2 var(--font-heading); font-variant-numeric: lining-nums; }
+
+p {
+  margin: 0;
+  font-size: 0.9rem;
+}
+
+.streak { color: var(--ember); }
+
+.onward {
+  display: grid;
+  grid-template-columns: 1fr 1fr;
+  gap: 0.5rem;
+  width: 100%;
+  margin-top: 0.75rem;
+}
+
+.onward button { padding-inline: 0.4rem; }
+.onward .primary, .onward p { grid-column: 1 / -1; }
+
+@keyframes arrive {
+  from { opacity: 0; }
+}

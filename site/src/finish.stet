@@ -1,0 +1,77 @@
+// The card that lies over the dune once the last letter has been played out.
+import icons { Icon }
+import widgets/toasts
+import ./calendar
+import ./report { share_text, streak }
+import ./session
+import ./stars { StarRow }
+
+pub view Finish() {
+  live days = streak(session.shown_progress, session.day)
+
+  <div class="veil">
+    <section class="panel finish" aria-label="Result">
+      <h2>"{session.stage.title} is over"</h2>
+      <div class="earned-here"><StarRow record={session.shown_record}/></div>
+      <strong>"{session.game.score()} points"</strong>
+      <p>{verdict(session.game.score(), session.dealt.par)}</p>
+      if not session.game.has_found_buried() {
+        <p>"{session.dealt.puzzle.buried} stayed buried this time."</p>
+      }
+      if @days > 1 {
+        <p class="streak">"That's {@days} days in a row with a star."</p>
+      }
+      <Onward/>
+    </section>
+  </div>
+}
+
+fn verdict(score: Int, par: Int) -> Text {
+  if score > par {
+    "You outfoxed the fox by {score - par}."
+  } else if score == par {
+    "You matched the fox."
+  } else {
+    "The fox scored {par - score} more."
+  }
+}
+
+view Onward() {
+  // The button that was pressed is about to go, so the focus goes back to the dune.
+  fn return_to_dune() { Window.focus("cell-12") }
+
+  <div class="onward">
+    if session.stage.next() is some(next) {
+      <button
+        class="primary"
+        on.click={
+          session.open_stage(next)
+          return_to_dune()
+        }
+      >
+        "On to {next.title}"<Icon name={icons.arrow_right}/>
+      </button>
+    } else if session.day == calendar.today {
+      <p>"The wind brings three new dunes at midnight."</p>
+    }
+    <button
+      on.click={
+        session.start_over()
+        return_to_dune()
+      }
+    >
+      "Try again"
+    </button>
+    <button on.click={copy_result()}>"Copy result"</button>
+  </div>
+}
+
+action copy_result() {
+  skip if running
+
+  if await Clipboard.write(share_text(session.shown_progress, session.day)) {
+    toasts.show("Copied, with no spoilers.", kind: :success)
+  } else {
+    toasts.show("This browser wouldn't copy it.", kind: :error)
+  }
+}

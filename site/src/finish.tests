@@ -1,0 +1,47 @@
+import test_tabs { BrowserTab, css, open_blank_tab }
+import ./player { cell, drop_on, stack_at }
+
+with test_tabs
+
+fn resume(records: Str) -> BrowserTab {
+  tab = open_blank_tab()
+  tab.store(:local, "progress", "\{\"records\":\{{records}}}")
+  tab.visit("/")
+  tab
+}
+
+fn card(tab: BrowserTab) -> List<Text> { tab.texts(css(".finish :is(h2, strong, p)")) }
+
+test "the card comes after the last drop has played out, and leads on to the next dune" {
+  tab = resume(`"2027-03-01 dawn":{"drops":[23,12,0,23]},"2027-02-28 dusk":{"stars":["par"]}`)
+  tab.click(cell("B2"))
+  expect card(tab).is_empty()
+  tab.click(cell("B2"))
+  expect card(tab)
+    == ["Dawn is over", "339 points", "You matched the fox.", "That's 2 days in a row with a star."]
+  expect tab.name_of(css(".finish .stars")) == "3 stars"
+  tab.click("On to Noon")
+  expect card(tab).is_empty() and tab.is_visible("Score 304") and tab.is_focused(cell("C3"))
+}
+
+test "a poor game is told what it missed, and can be tried again" {
+  tab = resume(`"2027-03-01 dawn":{"drops":[5,10,11,13,24]}`)
+  expect card(tab)
+    == ["Dawn is over", "0 points", "The fox scored 339 more.", "RUINS stayed buried this time."]
+  tab.click("Try again")
+  expect card(tab).is_empty() and stack_at(tab, "A2") == "A2: O on T"
+}
+
+test "the copied result has each dune's best, and owns up to hints" {
+  tab = resume(
+    `"2027-03-01 dawn":{"best":186,"stars":["buried"]},"2027-03-01 dusk":{"drops":[10,16,16,3]}`
+  )
+  tab.click("Hint")
+  drop_on(tab, "C4")
+  expect tab.is_visible("The wind brings three new dunes at midnight.")
+  tab.click("Copy result")
+  expect tab.copied()
+    == "The Booming Dune No. 60\n★☆☆ Dawn 186\n☆☆☆ Noon 0\n★★★ Dusk 347 (with hints)"
+}
+
+expect verdict(350, 339) == "You outfoxed the fox by 11."

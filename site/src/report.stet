@@ -1,0 +1,41 @@
+// Sums up a day's play.
+import time { Date }
+import ./day { Stage, number_of }
+import ./goals { Goal }
+import ./progress { Progress }
+
+// How many days in a row, ending with this one, have earned a star.
+pub fn streak(progress: Progress, last: Date) -> Int {
+  var days = 0
+  while last.plus_days(-days) is some(day) and has_star(progress, day) { days += 1 }
+  days
+}
+
+fn has_star(progress: Progress, day: Date) -> Bool {
+  Stage.all.any(stage => progress.record(day, stage).star_count() > 0)
+}
+
+// Text to send to a friend. It gives away no moves.
+pub fn share_text(progress: Progress, day: Date) -> Text {
+  var text = "The Booming Dune No. {number_of(day)}"
+  for stage in Stage.all {
+    record = progress.record(day, stage)
+    stars = "★".repeat(record.star_count()) + "☆".repeat(Goal.all.size - record.star_count())
+    text.add("\n{stars} {stage.title} {record.best}")
+    if record.had_hint { text.add(" (with hints)") }
+  }
+
+  text
+}
+
+test "a streak counts back across a month's end, and stops at a day with no star" {
+  today = Date { year: 2027, month: 3, day: 1 }
+  var progress = Progress {}
+  for (days_ago, stage) in [(0, Stage.dusk), (1, Stage.dawn), (3, Stage.dawn)] {
+    day = today.plus_days(-days_ago) else never
+    progress.change(day, stage, record => record.update([], 10, [:words]))
+  }
+
+  progress.change(today.plus_days(-2) else never, :dawn, record => record.update([1], 10, []))
+  expect streak(progress, today) == 2 and streak(Progress {}, today) == 0
+}
