@@ -69,3 +69,20 @@ h1 {
   background: var(--paper);
   color: var(--ink);
 }
+
+.tools {
+  display: flex;
+  justify-content: end;
+  gap: 0.4rem;
+}
+
+.tools button {
+  min-height: 2.5rem;
+  padding-inline: 0.75rem;
+  border: 0;
+  background: rgb(255 246 228 / 0.8);
+  box-shadow: none;
+  color: var(--ink);
+}
+
+.tools button:hover { background: white; }

@@ -5,6 +5,7 @@ import widgets/tabs
 import ./calendar
 import ./day { Stage, first_day, number_of }
 import ./session
+import ./sound
 import ./stars { StarRow }
 
 pub view Masthead() {
@@ -23,6 +24,14 @@ pub view Masthead() {
         <StarRow record={session.shown_progress.record(session.day, stage)}/>
       }
     </tabs.Tabs>
+    <div class="tools">
+      <button
+        aria-label={if sound.is_on { "Turn sound off" } else { "Turn sound on" }}
+        on.click={sound.toggle()}
+      >
+        <Icon name={if sound.is_on { icons.volume_2 } else { icons.volume_x }}/>
+      </button>
+    </div>
   </header>
 }
 

@@ -34,3 +34,12 @@ test "the day is the player's own, and midnight doesn't take away a game" {
   tab.click("Today")
   expect date(tab) == "No. 60 · Mar 1, 2027" and tab.count(css(".hand .tile")) == 5
 }
+
+test "the sound stays off after a reload" {
+  tab = open_tab("/")
+  tab.click("Turn sound off")
+  tab.reload()
+  drop_on(tab, "C3")
+  tab.click("Turn sound on")
+  expect tab.is_visible("Turn sound off")
+}

@@ -1,6 +1,7 @@
 // Plays a drop's acts in real time.
 import ./acts { Act }
 import ./motion { still_of }
+import ./sound
 
 pub var act: Act? = none
 
@@ -13,6 +14,7 @@ pub action perform(acts: List<Act>) {
   is_calm = Window.matches_media("(prefers-reduced-motion: reduce)")
   for next in acts {
     @act = next
+    sound.play(next)
     if is_calm { await hold(next) } else { await animate(next) }
   }
 
