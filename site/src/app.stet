@@ -5,6 +5,7 @@ import ./board { Board }
 import ./controls { Controls }
 import ./desert { Desert }
 import ./hand { Hand }
+import ./help { Help, hear_key }
 import ./masthead { Masthead }
 import ./mirage { Mirage }
 import ./session
@@ -12,7 +13,7 @@ import ./stars { Goals }
 import ./tally { Finds, Ledger }
 
 view Page() {
-  <div class="page light {session.stage.name}">
+  <div class="page light {session.stage.name}" on.keydown={hear_key(event)}>
     <Desert/>
     <Masthead/>
     <main>
@@ -22,6 +23,7 @@ view Page() {
         <div class="beside"><Hand/><Controls/><Mirage/></div>
       </tabs.Panel>
     </main>
+    <Help/>
     <toasts.ToastList/>
   </div>
 }

@@ -21,7 +21,9 @@ test "the card comes after the last drop has played out, and leads on to the nex
     == ["Dawn is over", "339 points", "You matched the fox.", "That's 2 days in a row with a star."]
   expect tab.name_of(css(".finish .stars")) == "3 stars"
   tab.click("On to Noon")
-  expect card(tab).is_empty() and tab.is_visible("Score 304") and tab.is_focused(cell("C3"))
+  expect card(tab).is_empty()
+    and tab.is_visible("Match the fox's 304")
+    and tab.is_focused(cell("C3"))
 }
 
 test "a poor game is told what it missed, and can be tried again" {

@@ -4,6 +4,7 @@ import locale
 import widgets/tabs
 import ./calendar
 import ./day { Stage, first_day, number_of }
+import ./help
 import ./session
 import ./sound
 import ./stars { StarRow }
@@ -30,6 +31,9 @@ pub view Masthead() {
         on.click={sound.toggle()}
       >
         <Icon name={if sound.is_on { icons.volume_2 } else { icons.volume_x }}/>
+      </button>
+      <button aria-label="How to play" on.click={help.open()}>
+        <Icon name={icons.circle_help}/><span class="wide-only">"How to play"</span>
       </button>
     </div>
   </header>

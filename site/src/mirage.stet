@@ -38,7 +38,9 @@ pub view Mirage() {
         if session.game.is_over() {
           <p>"Undo a drop to try another way."</p>
         } else {
-          <p>"Point at a stack, or tap it, to see the drop before you make it."</p>
+          <p>
+            "Point at a stack, or tap it, to preview a drop. A stack of three is ready to topple."
+          </p>
         }
       }
     </div>

@@ -15,7 +15,7 @@ test "the goals are stated, and each earns its own star, but not before it's bee
   expect tab.texts(css(".goals li")) == [
     "Line up the gems R U I N S It can be done in 1 drop.",
     "Boom 5 words (0 so far)",
-    "Score 339",
+    "Match the fox's 339",
   ]
 
   tab.click(cell("D5"))
@@ -42,7 +42,7 @@ test "a reload in the middle of a drop keeps it, and comes back to the same dune
   tab.click(cell("C3"))
   tab.reload()
   expect tab.texts(css(".hand .tile")) == ["T", "N", "A", "O"]
-  expect tab.is_visible("Score 304")
+  expect tab.is_visible("Match the fox's 304")
 }
 
 test "each dune has its own game, and leaving one stops its avalanche" {

@@ -24,7 +24,7 @@ pub view Goals() {
             :words => <span>
               "Boom {words_wanted} words " <small>"({@finds.size} so far)"</small>
             </span>
-            :par => <span>"Score {session.dealt.par}"</span>
+            :par => <span>"Match the fox's {session.dealt.par}"</span>
           }
         </li>
       }

@@ -1,0 +1,94 @@
+// How to play, and the keyboard's shortcuts.
+import widgets/dialog
+import widgets/shortcuts { Command }
+import ./deal { hand_size }
+import ./scoring { base_points, buried_bonus }
+import ./session
+import ./sound
+
+type Shortcut = undo | reset | hint | sound | help
+
+const commands: List<Command<Shortcut>> = [
+  Command { id: :undo, label: "Undo", keys: "u" },
+  Command { id: :reset, label: "Reset", keys: "r" },
+  Command { id: :hint, label: "Hint", keys: "h" },
+  Command { id: :sound, label: "Sound on or off", keys: "m" },
+  Command { id: :help, label: "How to play", keys: "?" },
+]
+
+var is_open = false
+var listener = shortcuts.Listener()
+
+pub fn open() { @is_open = true }
+
+pub fn hear_key(event: KeyEvent) {
+  match @listener.press(event, commands) else return {
+    :undo => session.undo()
+    :reset => session.start_over()
+    :hint => session.ask_for_hint()
+    :sound => sound.toggle()
+    :help => open()
+  }
+}
+
+pub view Help() {
+  if @is_open {
+    <dialog.Dialog class="help" aria-label="How to play" on.close={@is_open = false}>
+      <h2 tabindex="-1" autofocus>"How to play"</h2>
+      <Steps/>
+      <p>
+        "Words of 3, 4 and 5 letters score {base_points(3)}, {base_points(4)} and {base_points(5)}, "
+        "plus 1 for each topple that the drop caused. The first echo counts double, the next triple, "
+        "and so on. The buried word adds {buried_bonus}. A fox has played each dune before you, and "
+        "it can be beaten."
+      </p>
+      <details>
+        <summary>"Keys"</summary>
+        <p>"Tab to the dune, aim with the arrow keys, and drop with Enter or Space."</p>
+        <shortcuts.Sheet commands={commands}/>
+      </details>
+      <button class="primary" on.click={@is_open = false}>"Play"</button>
+    </dialog.Dialog>
+  }
+}
+
+view Steps() {
+  <ol>
+    <li>
+      <div class="sketch pile" aria-hidden="true">
+        <span class="tile">"S"</span><span class="tile">"A"</span><span class="tile">"N"</span>
+      </div>
+      <p>
+        <b>"Drop. "</b>
+        "You have {hand_size} letters, and each can go on any stack. Only a stack's top letter counts."
+      </p>
+    </li>
+    <li>
+      <div class="sketch burst" aria-hidden="true">
+        for arrow in ["↑", "←", "→", "↓"] { <span class="tile">{arrow}</span> }
+      </div>
+      <p>
+        <b>"Topple. "</b>
+        "A stack of four sends one letter to each neighbor, from the top down, in the dune's topple order. That can set off an avalanche."
+      </p>
+    </li>
+    <li>
+      <div class="sketch word" aria-hidden="true">
+        for letter in ["H", "U", "M"] { <span class="tile">{letter}</span> }
+      </div>
+      <p>
+        <b>"Boom. "</b>
+        "Once all is still, a row or column that shows a word booms, and all of its top letters blow away. If that uncovers another word, it's an echo."
+      </p>
+    </li>
+    <li>
+      <div class="sketch" aria-hidden="true">
+        for letter in ["G", "E", "M"] { <span class="tile gem">{letter}</span> }
+      </div>
+      <p>
+        <b>"Dig. "</b>
+        "Five gems spell the buried word, and there's always a way to line them up. Undo as often as you like."
+      </p>
+    </li>
+  </ol>
+}
