@@ -9,7 +9,8 @@ import ./dune { Dune, Tile, full_height }
 import ./game { Game, Puzzle }
 import ./goals { Goal }
 import ./grid { Cell, Direction, Order, cell_count, side }
-import ./reading { lines }
+import ./reading { Line, lines }
+import ./turn { Turn }
 
 pub const hand_size = 5
 
@@ -24,7 +25,13 @@ const fewest_topples = 3
 const most_topples = 9
 
 // A puzzle, with one way to play it well. The trail's score is the par.
-pub type Deal { pub readonly puzzle: Puzzle, pub readonly trail: List<Cell>, pub readonly par: Int }
+pub type Deal {
+  pub readonly puzzle: Puzzle,
+  pub readonly trail: List<Cell>,
+  pub readonly par: Int,
+  // Where the trail uncovers the buried word.
+  pub readonly site: Line,
+}
   // One game can reach all three goals.
   claim reaches_goals(Game.replay(@puzzle, @trail), @par)
 
@@ -43,14 +50,14 @@ fn try_deal(edit rng: Rng, buried: Str, depth: Int) -> Deal? {
   heap = try random_puzzle(edit rng, buried)
   opening = try random_opening(edit rng, heap, depth)
   puzzle = try with_gems(heap, try line_of_travelers(heap, opening))
-  if not Game.replay(puzzle, opening).has_found_buried() or has_shortcut(puzzle, opening) {
-    return none
-  }
+  words = (try last_turn(puzzle, opening)).booms.flat_map(boom => boom.words)
+  site = (try words.first_where(word => word.text == buried)).line
+  if has_shortcut(puzzle, opening) { return none }
 
   trail = finished_greedily(Game.replay(puzzle, opening)).drops
   game = Game.replay(puzzle, trail)
   if not reaches_goals(game, game.score()) { return none }
-  Deal { puzzle, trail, par: game.score() }
+  Deal { puzzle, trail, par: game.score(), site }
 }
 
 fn random_puzzle(edit rng: Rng, buried: Str) -> Puzzle? {
@@ -89,10 +96,14 @@ fn random_opening(edit rng: Rng, puzzle: Puzzle, depth: Int) -> List<Cell>? {
   game.drops
 }
 
+fn last_turn(puzzle: Puzzle, drops: [Cell]) -> Turn? {
+  last = try drops.last()
+  Game.replay(puzzle, drops[..drops.size - 1]).preview(last)?.turn
+}
+
 // The tiles of the line that the opening changes most, as they lie when its avalanche ends.
 fn line_of_travelers(puzzle: Puzzle, opening: [Cell]) -> List<Tile>? {
-  before = Game.replay(puzzle, opening[..opening.size - 1])
-  settled = (try before.preview(try opening.last())).turn.settled()
+  settled = (try last_turn(puzzle, opening)).settled()
   rows = lines.map(line => List.filled_by(side, place => line.cell(place)))
   cells = try rows
     .filter(row => row.all(cell => settled.top(cell) is not none))

@@ -39,4 +39,5 @@ test "what's dealt doesn't change, since people's saved drops depend on it" {
   expect letters_of(dealt.puzzle.hand) == "TKRAI"
   expect dealt.puzzle.order == [:west, :south, :east, :north]
   expect dealt.trail == [23, 12, 0, 23, 6] and dealt.par == 339
+  expect dealt.site == Line { axis: :row, number: 3 }
 }

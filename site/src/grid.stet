@@ -35,7 +35,9 @@ pub fn neighbor(cell: Cell, direction: Direction) -> Cell? {
 }
 
 // Columns are lettered and rows are numbered, so the top left cell is A1.
-pub fn name_of(cell: Cell) -> Text { "{Char(u8('A' + column_of(cell)))}{row_of(cell) + 1}" }
+pub fn name_of(cell: Cell) -> Text { column_name(column_of(cell)) + row_name(row_of(cell)) }
+pub fn column_name(column: Int) -> Text { "{Char(u8('A' + column))}" }
+pub fn row_name(row: Int) -> Text { "{row + 1}" }
 
 expect neighbor(12, :north) == 7 and neighbor(12, :east) == 13
 expect neighbor(12, :south) == 17 and neighbor(12, :west) == 11

@@ -1,7 +1,7 @@
 // Paints a scene on the canvas.
 import browser
 import ./brush { cream, fill_box, fill_disc, outline, trace_box, write }
-import ./grid { cell_count, side }
+import ./grid { cell_count, column_name, row_name, side }
 import ./layout {
   Point, canvas_size, center_of, margin, pitch, tile_center, tile_height, tile_width,
 }
@@ -62,8 +62,8 @@ fn paint_slope(pen: CanvasRenderingContext2D) {
 fn paint_labels(pen: CanvasRenderingContext2D) {
   for at in 0..side {
     (along, across) = (center_of(at).x, margin - 17.0)
-    paint_label(pen, "{Char(u8('A' + at))}", Point { x: along, y: across })
-    paint_label(pen, "{at + 1}", Point { x: across, y: along })
+    paint_label(pen, column_name(at), Point { x: along, y: across })
+    paint_label(pen, row_name(at), Point { x: across, y: along })
   }
 }
 

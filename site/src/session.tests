@@ -13,7 +13,7 @@ test "the goals are stated, and each earns its own star, but not before it's bee
   set_time_limit(120s)
   tab = open_tab("/")
   expect tab.texts(css(".goals li")) == [
-    "Line up the gems R U I N S It can be done in 1 drop.",
+    "Line up the gems R U I N S Your first drop can do it, in row 4.",
     "Boom 5 words (0 so far)",
     "Match the fox's 339",
   ]
@@ -26,6 +26,17 @@ test "the goals are stated, and each earns its own star, but not before it's bee
   expect earned(tab) == [true, true, false] and tab.is_visible("(8 so far)")
   drop_on(tab, "B2")
   expect score(tab) == "339, Best 339" and stars_on_tabs(tab) == [3, 0, 0]
+}
+
+test "the clue says when a gem is gone, and when the word is out" {
+  tab = open_tab("/")
+
+  // This makes NOT in row 4, which takes the N that RUINS needs.
+  drop_on(tab, "E4")
+  expect tab.texts(css(".clue")) == ["A gem has blown away."]
+  tab.click("Undo")
+  drop_on(tab, "D5")
+  expect tab.texts(css(".clue")) == ["Uncovered!"]
 }
 
 test "Reset keeps the stars and the best score" {
@@ -51,7 +62,7 @@ test "each dune has its own game, and leaving one stops its avalanche" {
   open_dune(tab, "dusk")
   expect not is_playing(tab) and score(tab) == "0" and tab.is_disabled("Undo")
   expect tab.texts(css(".hand .tile")) == ["A", "E", "A", "E", "E"]
-  expect tab.is_visible("It can be done in 3 drops.") and stars_on_tabs(tab) == [1, 0, 0]
+  expect tab.has_text(css(".clue"), "Your first 3 drops") and stars_on_tabs(tab) == [1, 0, 0]
   open_dune(tab, "dawn")
   expect score(tab) == "186, Best 186"
 }

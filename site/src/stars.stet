@@ -4,6 +4,7 @@ import ./goals { Goal, words_wanted }
 import ./progress { Record }
 import ./scoring { total_of }
 import ./session
+import ./wording { describe_line }
 
 pub view Goals() {
   live finds = session.shown_finds
@@ -40,8 +41,19 @@ view BuriedWord() {
     <span class="gems" role="img" aria-label={@word}>
       for at in 0..@word.size { <span class="tile gem">{@word[at..at + 1]}</span> }
     </span>
-    <small>"It can be done in {session.stage.depth.with_noun("drop", "drops")}."</small>
+    <small class="clue">{clue()}</small>
   </span>
+}
+
+fn clue() -> Text {
+  dune = session.shown_dune
+  if session.shown_finds.any(find => find.is_buried) { return "Uncovered!" }
+  if dune.lost.any(tile => tile.is_gem) or dune.scored.any(tile => tile.is_gem) {
+    return "A gem has blown away."
+  }
+
+  opening = if session.stage.depth == 1 { "drop" } else { "{session.stage.depth} drops" }
+  "Your first {opening} can do it, in {describe_line(session.dealt.site)}."
 }
 
 view Star(is_earned: Bool) {

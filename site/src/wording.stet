@@ -1,7 +1,8 @@
 // Puts the dune into words, for the panels and for screen readers.
 import ./dune { Dune, Tile }
 import ./game { Outcome }
-import ./grid { Cell, name_of }
+import ./grid { Cell, column_name, name_of, row_name }
+import ./reading { Line }
 
 pub fn describe_tile(tile: Tile) -> Text {
   if tile.is_gem { "gem {tile.letter}" } else { "{tile.letter}" }
@@ -12,6 +13,13 @@ pub fn describe_stack(dune: Dune, cell: Cell) -> Text {
   stack = dune.stacks[cell]
   letters = if stack.is_empty() { "bare" } else { stack.reversed().map(describe_tile).join(" on ") }
   "{name_of(cell)}: {letters}"
+}
+
+pub fn describe_line(line: Line) -> Text {
+  match line.axis {
+    :row => "row {row_name(line.number)}"
+    :column => "column {column_name(line.number)}"
+  }
 }
 
 // As in "8 topples · 7 off the edge · +186".
