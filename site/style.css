@@ -88,3 +88,8 @@
 }
 
 .tile.gem { background: var(--gem); }
+
+@media (max-width: 44rem) {
+  .panel { padding: 0.5rem 0.7rem; }
+  .panel h2 { margin-bottom: 0.25rem; font-size: 0.62rem; }
+}

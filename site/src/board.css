@@ -1,4 +1,5 @@
 .board {
+  container-type: inline-size;
   position: relative;
   user-select: none;
 }
@@ -51,4 +52,17 @@ canvas {
   border-radius: 50%;
   background: var(--gem-ink);
   color: white;
+}
+
+.welcome {
+  position: absolute;
+  inset: auto 0 0;
+  width: fit-content;
+  margin: 0 auto;
+  padding: 0.3em 1em;
+  border-radius: 1em;
+  background: var(--ink);
+  color: var(--paper);
+  font-size: clamp(0.6rem, 2.3cqi, 1rem);
+  pointer-events: none;
 }

@@ -36,6 +36,9 @@ pub view Board() {
       aria-hidden="true"
     ></canvas>
     <Cells/>
+    if session.game.drops.is_empty() and session.aim is none {
+      <p class="welcome">"Drop a letter anywhere. Stacks of four topple, and words boom."</p>
+    }
     if session.game.is_over() and playback.act is none { <Finish/> }
   </div>
 }

@@ -1,6 +1,9 @@
 .veil {
   position: absolute;
-  inset: 0;
+  inset: 5.15% 5.15% 3.95%;
+  border-radius: 5%;
+  background: rgb(45 16 4 / 0.55);
+  animation: arrive 0.5s;
   display: grid;
   place-items: center;
 }
@@ -9,11 +12,10 @@
   display: grid;
   justify-items: center;
   gap: 0.2rem;
-  width: min(21rem, 84%);
+  width: min(21rem, 92%);
   padding: 1.25rem;
   box-shadow: 0 0.75rem 3rem rgb(40 12 0 / 0.6);
   text-align: center;
-  animation: arrive 0.4s;
 }
 
 .earned-here { font-size: 2.2rem; line-height: 1; }
@@ -35,6 +37,7 @@ p {
 }
 
 .onward button { padding-inline: 0.4rem; }
+.onward button:not(.primary) { background: var(--well); }
 .onward .primary, .onward p { grid-column: 1 / -1; }
 
 @keyframes arrive {

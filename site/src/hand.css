@@ -13,7 +13,13 @@ ol {
   list-style: none;
 }
 
-.tile {
+.spent {
+  margin: 0;
+  border: 2px dashed #dcc39a;
+  border-radius: 0.45rem;
+}
+
+.tile, .spent {
   width: 2.4rem;
   height: 2.3rem;
   font-size: 1.2rem;
@@ -43,4 +49,13 @@ ol {
 .wind small {
   color: var(--soft-ink);
   font-size: 0.7rem;
+}
+
+@media (max-width: 44rem) {
+  .hand { grid-template-columns: auto 1fr; gap: 0.7rem; }
+  ol { gap: 0.2rem; height: 2.2rem; }
+  .tile, .spent { width: 1.7rem; height: 1.8rem; font-size: 1rem; }
+  .tile.next { width: 2.5rem; height: 2.2rem; font-size: 1.5rem; }
+  .wind li { font-size: 1.05rem; }
+  .wind small { font-size: 0.6rem; }
 }

@@ -27,6 +27,7 @@ pub view Hand() {
             </li>
           }
         }
+        for _ in 0..@used { <li class="spent" aria-hidden="true"></li> }
       </ol>
     </div>
     <div>

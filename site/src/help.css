@@ -7,14 +7,14 @@
 
 h2 {
   margin: 0;
-  font-size: 1.6rem;
+  font: 700 1.7rem var(--font-heading);
   outline: none;
 }
 
 ol {
   display: grid;
-  gap: 0.8rem;
-  margin: 0;
+  gap: 0.6rem;
+  margin: 0.75rem 0;
   padding: 0;
   list-style: none;
 }
@@ -66,3 +66,7 @@ p {
 .burst :nth-child(3) { grid-area: east; }
 .burst :nth-child(4) { grid-area: south; }
 .word .tile { background: white; box-shadow: 0 0 0.6rem #ffe296; }
+
+.points { color: var(--soft-ink); }
+details p { margin-bottom: 0.5rem; }
+.primary { width: 100%; }

@@ -36,11 +36,11 @@ pub view Help() {
     <dialog.Dialog class="help" aria-label="How to play" on.close={@is_open = false}>
       <h2 tabindex="-1" autofocus>"How to play"</h2>
       <Steps/>
-      <p>
+      <p class="points">
         "Words of 3, 4 and 5 letters score {base_points(3)}, {base_points(4)} and {base_points(5)}, "
         "plus 1 for each topple that the drop caused. The first echo counts double, the next triple, "
-        "and so on. The buried word adds {buried_bonus}. A fox has played each dune before you, and "
-        "it can be beaten."
+        "and so on. The buried word adds {buried_bonus}. A fox has played each dune before you. Look "
+        "further ahead than it did, and you may beat its score."
       </p>
       <details>
         <summary>"Keys"</summary>

@@ -13,7 +13,8 @@ pub fn paint_aim(pen: CanvasRenderingContext2D, cell: Cell) {
 
 // Marks a stack that would topple.
 pub fn paint_warning(pen: CanvasRenderingContext2D, cell: Cell) {
-  fill_box(pen, center_of(cell), pitch - 8.0, pitch - 2.0, 18.0, "#e8402a")
+  fill_box(pen, center_of(cell), pitch - 12.0, pitch - 4.0, 18.0, "rgb(255 90 50 / 0.2)")
+  outline(pen, 4.0, "#ff6b4a")
 }
 
 pub fn paint_chip(pen: CanvasRenderingContext2D, chip: Chip) {

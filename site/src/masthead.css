@@ -14,6 +14,7 @@ h1 {
   color: inherit;
   font-size: 1.7rem;
   line-height: 1.15;
+  white-space: nowrap;
 }
 
 .stages {
@@ -86,3 +87,29 @@ h1 {
 }
 
 .tools button:hover { background: white; }
+
+@media (max-width: 60rem) {
+  .tools .wide-only { display: none; }
+}
+
+@media (max-width: 44rem) {
+  header {
+    grid-template-columns: 1fr auto;
+    gap: 0.2rem;
+    max-width: 33rem;
+    padding: 0.4rem 0.5rem 0;
+  }
+
+  h1 { font-size: 1.35rem; }
+
+  .stages {
+    grid-area: 2 / 1 / auto / -1;
+    padding: 0.15rem;
+  }
+
+  .stages :global([role="tab"]) {
+    min-height: 2.1rem;
+    padding: 0 0.2rem;
+    font-size: 0.85rem;
+  }
+}

@@ -34,6 +34,8 @@ figcaption {
 
 .stacks span { border-radius: 4px; }
 .bare { background: rgb(60 20 5 / 0.3); }
+.idle .stacks { background: var(--well); }
+.idle .bare { background: var(--paper); }
 .height-1:not(.gem) { background: #fdf0d5; }
 .height-3:not(.gem) { background: #f59a4e; }
 .same:not(.word) { opacity: 0.6; }
@@ -53,4 +55,12 @@ figcaption {
 .again {
   color: var(--ember);
   font-weight: 700;
+}
+
+@media (max-width: 44rem) {
+  .mirage { grid-template-columns: 54% minmax(0, 1fr); }
+  .pictures { gap: 0.3rem; }
+  .stacks { gap: 1px; padding: 3px; font-size: 13cqi; }
+  figcaption { margin-top: 0; font-size: 0.62rem; }
+  .reading { gap: 0.15rem; font-size: 0.75rem; }
 }

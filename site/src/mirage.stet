@@ -9,7 +9,7 @@ import ./wording { summary_of }
 
 pub view Mirage() {
   <section class="panel mirage">
-    <div class="pictures" aria-hidden="true">
+    <div class="pictures" class.idle={session.preview is none} aria-hidden="true">
       if session.preview is some(outcome) {
         turn = outcome.turn
         <Miniature

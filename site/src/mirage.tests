@@ -20,7 +20,7 @@ test "the mirage shows the settled dune, its words and their points, and changes
   tab = open_tab("/")
   tab.hover(cell("C3"))
   expect tab.texts(css(".mirage h2, .mirage .summary, .mirage li"))
-    == ["Mirage: T on C3", "No topple · 3 off the edge · +70", "LOT 10", "OILS echo ×2 60"]
+    == ["Mirage: T on C3", "No topple, 3 off the edge, 70 points", "LOT 10", "OILS echo ×2 60"]
   expect pictured(tab, ".settled .tile") == "OALOM" + "OTOBW" + "HDTAU" + "TPNOS" + "ROOLS"
   expect pictured(tab, ".settled .word") == "LOT"
   expect pictured(tab, ".final .tile") == "OAEOM" + "OTRBW" + "HDCAU" + "TPEOS" + "RUSGI"
@@ -50,9 +50,9 @@ test "the canvas marks the stacks that would topple, and no others" {
   tab.hover(cell("A4"))
   wait(100ms)
 
-  // A4 would topple onto B4, which has three. These points are just right of B4's and B2's tiles.
-  expect paint_at(tab, 264.0, 446.0) != paint_at(tab, 264.0, 214.0)
-  expect paint_at(tab, 264.0, 446.0) == "#e8402a" and paint_at(tab, 380.0, 446.0) != "#e8402a"
+  // A4 would topple onto B4, which has three. These points are just right of B4, B2 and C4.
+  expect paint_at(tab, 266.0, 446.0) == "#ff6b4a"
+  expect paint_at(tab, 266.0, 214.0) != "#ff6b4a" and paint_at(tab, 382.0, 446.0) != "#ff6b4a"
 }
 
 test "a finger aims with one tap, and drops with a second on the same stack" {

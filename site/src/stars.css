@@ -43,6 +43,8 @@ li .star { font-size: 1.2rem; }
   gap: 0.25rem;
 }
 
+.clue { text-wrap: balance; }
+
 .gems {
   display: flex;
   gap: 0.2rem;
@@ -70,4 +72,28 @@ li .star { font-size: 1.2rem; }
 
 @media (prefers-reduced-motion: reduce) {
   .star.earned { animation: none; }
+}
+
+@media (max-width: 44rem) {
+  .goals {
+    display: grid;
+    grid-template-columns: 3.9rem 1fr;
+    gap: 0.3rem;
+  }
+
+  .score { display: block; padding: 0; }
+  .score strong { display: block; font-size: 1.9rem; }
+  small { font-size: 0.68rem; }
+  ul { gap: 0.1rem; padding: 0; border: 0; font-size: 0.78rem; }
+  li .star { font-size: 0.95rem; }
+
+  .buried {
+    display: flex;
+    flex-wrap: wrap;
+    gap: 0 0.4rem;
+  }
+
+  .gems { gap: 2px; }
+  .gems .tile { width: 1.5em; height: 1.5em; border-radius: 0.3rem; font-size: 0.8rem; }
+  .clue { width: 100%; }
 }

@@ -68,3 +68,7 @@ i {
   margin-right: 0.45rem;
   border-radius: 50%;
 }
+
+@media (max-width: 44rem) {
+  li { padding: 0 0.35rem; font-size: 0.72rem; }
+}

@@ -22,7 +22,7 @@ pub fn describe_line(line: Line) -> Text {
   }
 }
 
-// As in "8 topples · 7 off the edge · +186".
+// As in "8 topples, 7 off the edge, 186 points".
 pub fn summary_of(outcome: Outcome) -> Text {
   turn = outcome.turn
   lost = turn.after.lost.size - turn.before.lost.size
@@ -31,6 +31,6 @@ pub fn summary_of(outcome: Outcome) -> Text {
     if turn.waves.is_empty() { "No topple" } else { turn.topples().with_noun("topple", "topples") }
   )
   if lost > 0 { parts.push("{lost} off the edge") }
-  parts.push(if outcome.finds.is_empty() { "no word" } else { "+{outcome.points()}" })
-  parts.join(" · ")
+  parts.push(if outcome.finds.is_empty() { "no word" } else { "{outcome.points()} points" })
+  parts.join(", ")
 }
