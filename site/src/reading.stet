@@ -46,6 +46,10 @@ pub fn Word.covers(self, cell: Cell) -> Bool {
 pub fn spelling(dune: Dune, line: Line, from: Int, to: Int) -> Text? {
   require 0 <= from <= to <= side
   claim (result is not none) == every place in from..to { dune.top(line.cell(place)) is not none }
+  claim if result is some(text) {
+    text.chars.list()
+      == range_list(from, to).map(place => dune.top(line.cell(place))?.letter else ' ')
+  }
 
   var text = ""
   for place in from..to { text.push_char((try dune.top(line.cell(place))).letter) }

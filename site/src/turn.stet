@@ -115,6 +115,7 @@ fn boom_until_quiet(edit dune: Dune) -> List<Boom> {
 // Every stack in a line that booms loses its top letter, and only one even where two lines cross.
 // The words' letters are scored, and the others go over the edge.
 fn blow_away(edit dune: Dune, words: [Word]) {
+  proved require dune.is_settled() and words == words_on(dune)
   claim every cell in 0..cell_count {
     spec stack = old dune.stacks[cell]
     is_blown = words.any(word => word.line.has(cell)) and not stack.is_empty()
