@@ -1,3 +1,4 @@
+import time { Date }
 import ./acts { acts_of }
 import ./day { Stage, first_day }
 import ./deal { deal }
@@ -38,4 +39,18 @@ test "the acts join up, and carry each tile to where the rules put it" (
 
     expect dune == game.dune
   }
+}
+
+fn banners_at_end(cell: Cell) -> List<Banner> {
+  game = Game(deal(Date { year: 2027, month: 3, day: 1 }, :dawn).puzzle)
+  act = acts_of(game.preview(cell) else never).last() else never
+  scene_of(act, 0.5, game.puzzle.order).banners
+}
+
+test "a boom's banners give its words and points, and keep off the words themselves" {
+  // RUINS fills row 4, and ATE the top of column B, so only row 5 is clear.
+  banners = banners_at_end(23)
+  expect banners.map(banner => copy banner.text) == ["RUINS  +168", "ATE  +18", "8 topples"]
+  expect banners.all(banner => banner.at.y > 504.0)
+  expect banners_at_end(12).map(banner => copy banner.text) == ["Echo ×2  OILS  +60"]
 }

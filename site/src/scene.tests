@@ -1,0 +1,23 @@
+import ./sketch { clockwise, dune_of }
+import ./turn { play }
+
+fn aim(rows: [Str], cell: Cell) -> Scene {
+  aimed(play(dune_of(rows), cell, Tile { id: -1, letter: 'T' }, clockwise), clockwise)
+}
+
+test "each chip of a preview sits on the side that its letter would leave by" {
+  scene = aim([". . . . .", ". . . . .", ". . JQZ VVV ."], 12)
+  offsets = scene.chips.map(chip => {
+    "{chip.tile.letter} {(chip.at.x - 330.0).to_fixed(0)} {(chip.at.y - 330.0).to_fixed(0)}"
+  })
+
+  expect offsets == ["T 0 -65", "Z 65 0", "Q 0 65", "J -65 0"]
+  expect scene.will_topple == [12, 13]
+}
+
+test "a preview lights the line that would boom, and leaves the stacks as they are" {
+  scene = aim(["C A X . ."], 2)
+  expect scene.glows.map(glow => copy glow.word.text) == ["CAT"]
+  expect scene.stacked.map(sprite => sprite.tile.letter) == ['C', 'A', 'X']
+  expect scene.chips.map(chip => chip.tile.letter) == ['T'] and scene.will_topple.is_empty()
+}
