@@ -30,6 +30,18 @@ test "the mirage shows the settled dune, its words and their points, and changes
   expect tab.texts(css(".mirage h2")) == ["Mirage"] and tab.count(css(".mirage .tile")) == 0
 }
 
+test "the mirage counts only this drop's losses, and colors each stack by its height" {
+  tab = open_tab("/")
+  drop_on(tab, "A1")
+
+  // That drop lost two letters and raised B1 and A2 to three. The K would raise A3.
+  tab.hover(cell("A3"))
+  expect tab.texts(css(".mirage .summary")) == ["No topple, no word"]
+  expect pictured(tab, ".final .height-3") == "ALM" + "OTOBW" + "KU" + "TPO" + "OL"
+  expect pictured(tab, ".final .tile:not(.same)") == ""
+    and pictured(tab, ".settled .tile:not(.same)") == "K"
+}
+
 test "each drop of a game ends just as its mirage did" {
   set_time_limit(120s)
   tab = open_tab("/")

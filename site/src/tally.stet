@@ -3,7 +3,7 @@ import ./scoring { Find }
 import ./session
 
 pub view Finds() {
-  <section class="panel finds">
+  <section class="panel finds" aria-live="polite">
     <h2>"Words"</h2>
     if session.shown_finds.is_empty() {
       <p>"None yet. Line up three or more top letters, across or down."</p>
