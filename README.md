@@ -33,7 +33,7 @@ These hold for every dune and every drop. The proofs say nothing about a call th
 - **The preview of a drop matches its real result:** the same avalanche, dune, words and points. That's so because a drop is made by applying its preview. That the page draws the preview rightly is only tested. (game.stet)
 - **A topple follows the marked order,** and changes no stacks but its own and its neighbors'. (dune.stet)
 - **Every avalanche ends,** and so does every chain of echoes. (energy.stet, turn.stet)
-- **Saving a drop, an Undo or a Reset never lowers a dune's best score or takes away its stars.** (progress.stet)
+- **Updating a dune's record never lowers its best score or takes away its stars.** Finding that record, and storing it, are only tested. (progress.stet)
 - **A hint leads along the fox's trail, or back to it.** (hints.stet)
 
 That the fox's trail earns all three stars is checked on every deal, and the dealer tries again until it does.

@@ -96,7 +96,7 @@ pub fn word_in(dune: Dune, line: Line) -> Word? {
 
 // One word for each line that shows any: first the rows, and then the columns.
 pub fn words_on(dune: Dune) -> List<Word> {
-  claim every word in result { word.is_showing(dune) }
+  claim every word in result { word.is_showing(dune) and word_in(dune, word.line) == word }
   claim every line: Line {
     if shows_word(dune, line) {
       any word in result { word.line == line }

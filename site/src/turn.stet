@@ -115,7 +115,7 @@ fn boom_until_quiet(edit dune: Dune) -> List<Boom> {
 // Every stack in a line that booms loses its top letter, and only one even where two lines cross.
 // The words' letters are scored, and the others go over the edge.
 fn blow_away(edit dune: Dune, words: [Word]) {
-  proved require dune.is_settled() and words == words_on(dune)
+  proved require dune.is_settled() and words == words_on(dune) and not words.is_empty()
   claim every cell in 0..cell_count {
     spec stack = old dune.stacks[cell]
     is_blown = words.any(word => word.line.has(cell)) and not stack.is_empty()
@@ -126,11 +126,14 @@ fn blow_away(edit dune: Dune, words: [Word]) {
     == old dune.scored
       + range_list(0, cell_count).flat_map(cell => scored_at(old dune, words, cell))
   claim dune.dealt == old dune.dealt
-  claim if words.any(word => word.is_showing(old dune)) {
-    dune.tile_count() < old dune.tile_count()
-  }
+  claim dune.tile_count() < old dune.tile_count()
 
+  // The first word's first letter is sure to go.
+  spec first = words[0].line.cell(words[0].from)
+  prove words[0].line.has(first) and dune.top(first) is not none
   for cell in 0..cell_count {
+    invariant dune.tile_count() <= old dune.tile_count() - if cell > first { 1 } else { 0 }
+
     if words.any(word => word.line.has(cell)) and dune.top(cell) is not none {
       dune.blow_off(cell, words.any(word => word.covers(cell)))
     }
