@@ -59,6 +59,6 @@ It's all in site/src.
 | The canvas | acts, motion and scene work out what to show, on layout's measures. paint, stones, marks and brush draw it |
 | The views | app, masthead, board, hand, mirage, controls, stars, tally, finish, help, desert, with wording for their sentences |
 
-A saved game is a list of drops, so a change to the dealer, the rules or the word list changes people's past days too. A test in deal.tests pins one day's dune as a warning.
+A saved game is a list of drops, so a change to the dealer, the rules or the word list changes people's past days too. So deal.tests pins every dune of 2027 and a few later days', each with a game played on it, and words.tests pins the word list.
 
 The page uses Stet's look, icons, tabs, dialog, toasts and shortcuts. It leaves extra/undo, since Undo only has to shorten the saved list of drops, and widgets/list_keys, which moves along a list and not over a grid. It leaves widgets/tooltips too, since the mirage has a panel of its own that a finger can use.

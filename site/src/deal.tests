@@ -1,3 +1,4 @@
+import crc { crc32 }
 import ./day { buried_words, first_day }
 import ./sketch { letters_of, rows_of }
 import ./words { is_word }
@@ -40,4 +41,51 @@ test "what's dealt doesn't change, since people's saved drops depend on it" {
   expect dealt.puzzle.order == [:west, :south, :east, :north]
   expect dealt.trail == [23, 12, 0, 23, 6] and dealt.par == 339
   expect dealt.site == Line { axis: :row, number: 3 }
+}
+
+// All that a save depends on: the deal, and how a game that leaves the fox's trail plays out.
+fn portrait(day: Date, stage: Stage) -> Text {
+  dealt = deal(day, stage)
+  puzzle = dealt.puzzle
+  gems = (puzzle.start.dealt + puzzle.hand).map(tile => if tile.is_gem { "*" } else { "-" })
+  game = Game.replay(puzzle, [12, 6, 18, 4, 21])
+  parts: List<Text> = [
+    rows_of(puzzle.start).join("/"),
+    letters_of(puzzle.hand),
+    gems.join(""),
+    puzzle.order.map(direction => Text(direction.name)).join(" "),
+    puzzle.buried,
+    dealt.trail.map(cell => "{cell}").join(" "),
+    "{dealt.par} {dealt.site.axis.name} {dealt.site.number}",
+    rows_of(game.dune).join("/"),
+    game.finds.map(find => "{find.text} {find.points}").join(" "),
+  ]
+  parts.join("\n")
+}
+
+fn fingerprint(days: [Date]) -> Text {
+  portraits = days.flat_map(day => Stage.all.map(stage => portrait(day, stage)))
+  crc32(0, portraits.join("\n").bytes).hex(8)
+}
+
+fn month_fingerprint(year: Int, month: Int) -> Text {
+  first = Date.parse("{year}-{month.zero_pad(2)}-01") else never
+  days = List.filled_by(31, offset => first.plus_days(offset) else never)
+  fingerprint(days.filter(day => day.month == first.month))
+}
+
+// If one of these fails, people's saved games would replay differently. Don't paste in the new
+// fingerprint: make the change apply only to days that haven't come yet.
+test "no dune of 2027 changes" {
+  set_time_limit(180s)
+  expect List.filled_by(12, at => month_fingerprint(2027, at + 1)) == [
+    "0575bc79", "5de3dd51", "c4227d9c", "6d55e75e", "c410706a", "2470bde6", "0f2d2f14", "6cb39682",
+    "3dedc2a6", "97b9a21e", "5df833d8", "b1283b45",
+  ]
+}
+
+test "nor do those of later years, leap days included" {
+  dates = ["2028-01-01", "2028-02-29", "2028-12-31", "2030-07-04", "2038-01-20", "2100-03-01"]
+  expect dates.map(date => fingerprint([Date.parse(date) else never]))
+    == ["97c96829", "ff8a37ed", "e8cdd162", "211d984f", "d05bd773", "058d8d8d"]
 }
