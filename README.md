@@ -13,7 +13,7 @@ It's written in Stet, whose web pages are experimental. It has only been tried i
 
 Each day has three dunes, Dawn, Noon and Dusk, and you get five letters for each. Point at a stack to see the *mirage*, a preview of the whole drop, and click to make it. On a touch screen, tap once to preview and again to drop. With a keyboard, Tab to the dune and use the arrows and Enter.
 
-A dune has three stars: one for lining up the turquoise gems that spell its buried word, one for booming five words, and one for matching the fox's score. Undo and Reset are free, and Hint follows the fox's tracks. Earlier days stay open, and progress is kept in your browser.
+A dune has three stars: one for booming its buried word, one for booming five words, and one for matching the fox's score. Five turquoise gems carry the buried word's letters, but the word counts whichever tiles spell it. Undo and Reset are free, and Hint follows the fox's tracks. Earlier days stay open, and progress is kept in your browser.
 
 ## The rules
 
@@ -21,7 +21,7 @@ A dune has three stars: one for lining up the turquoise gems that spell its buri
 - A stack of four topples. Its letters leave from the top down, one to each neighbor, in the order that's shown beside the dune. A letter with no neighbor to go to falls off the edge. Stacks that fill at the same time topple in reading order.
 - When nothing is left to topple, each row and column is read, rightward or downward, for a word of three to five letters from site/src/words.txt. A line gives only its longest word, or the first of two that are as long.
 - A line with a word booms, and **all** of its top letters blow away. The word's letters are scored, and the others go off the edge. A letter in two crossing words counts for both, but leaves once. If that uncovers another word, it booms as an echo.
-- A word scores 10, 30 or 60 by its length, plus 1 for each topple in that drop. The first echo counts double, the next triple, and so on. The buried word adds 100.
+- A word scores 10, 30 or 60 by its length, plus 1 for each topple in that drop. The first echo counts double, the next triple, and so on. The buried word adds 100 each time that it booms, whether it's spelled with gems or plain tiles, and an echo doesn't multiply that.
 - The day changes at your own midnight, and a game that's open stays open.
 
 ## What's proved

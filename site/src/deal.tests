@@ -17,6 +17,12 @@ fn check(day: Date, stage: Stage) {
   expect Game.replay(puzzle, dealt.trail[..stage.depth]).has_found_buried()
   expect not Game.replay(puzzle, dealt.trail[..stage.depth - 1]).has_found_buried()
   expect Game.replay(puzzle, dealt.trail).score() == dealt.par
+
+  // The clue names the line that the trail uncovers the word in.
+  booms = (last_turn(puzzle, dealt.trail[..stage.depth]) else never).booms
+  expect booms.any(
+    boom => boom.words.any(word => word.text == puzzle.buried and word.line == dealt.site)
+  )
 }
 
 test "every dune of the first hundred days has its five gems, and a trail that uncovers them" {
@@ -27,6 +33,39 @@ test "every dune of the first hundred days has its five gems, and a trail that u
 }
 
 test "so does a dune on any other day" (day: Date, stage: Stage) { check(day, stage) }
+
+// The tiles that spell the buried word on the last of these drops. A plain one is in lower case.
+fn buried_tiles(puzzle: Puzzle, drops: [Cell]) -> Text {
+  var tiles = List<Tile>()
+  for boom in (last_turn(puzzle, drops) else never).booms {
+    word = boom.words.first_where(word => word.text == puzzle.buried) else continue
+    for place in 0..side {
+      tiles.push(boom.before.top(word.line.cell(place)) else never)
+    }
+  }
+
+  tiles
+    .map(tile => if tile.is_gem { "{tile.letter}" } else { "{tile.letter}".lower_ascii() })
+    .join("")
+}
+
+test "the buried word earns its star and its bonus with a plain tile in place of a gem" {
+  dealt = deal(Date { year: 2027, month: 1, day: 3 }, :dusk)
+  expect buried_tiles(dealt.puzzle, [0]) == "StORM"
+
+  // That's 60 for five letters, 20 for the topples and 100 for the bonus.
+  finds = Game.replay(dealt.puzzle, [0]).finds
+  expect finds.filter(find => find.is_buried).map(find => "{find.text} {find.points}")
+    == ["STORM 180"]
+  expect Goal.buried.is_met(finds, dealt.par)
+}
+
+test "the fox's own trail may use a plain tile, even after a gem has blown away" {
+  dealt = deal(Date { year: 2027, month: 5, day: 29 }, :dusk)
+  expect Game.replay(dealt.puzzle, dealt.trail[..2]).dune.scored.any(tile => tile.is_gem)
+  expect buried_tiles(dealt.puzzle, dealt.trail[..3]) == "sTORM"
+  expect Goal.buried.is_met(Game.replay(dealt.puzzle, dealt.trail[..3]).finds, dealt.par)
+}
 
 test "what's dealt doesn't change, since people's saved drops depend on it" {
   dealt = deal(Date { year: 2027, month: 3, day: 1 }, :dawn)

@@ -39,6 +39,19 @@ test "the clue says when a gem is gone, and when the word is out" {
   expect tab.texts(css(".clue")) == ["Uncovered!"]
 }
 
+test "the buried word earns its star whichever tiles spell it" {
+  set_time_limit(120s)
+  tab = open_tab("/")
+  for _ in 0..57 { tab.click("Previous day") }
+  open_dune(tab, "dusk")
+  expect tab.texts(css(".date")) == ["No. 3 · Jan 3, 2027"]
+
+  // This spells STORM with a plain T, and then four more words.
+  tab.double_click(cell("A1"))
+  expect tab.texts(css(".finds li.buried")) == ["STORM 180"]
+  expect tab.texts(css(".clue")) == ["Uncovered!"] and earned(tab)[0]
+}
+
 test "Reset keeps the stars and the best score" {
   tab = open_tab("/")
   drop_on(tab, "D5")
