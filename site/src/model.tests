@@ -1,12 +1,25 @@
-// A slow, plain version of the rules, on strings. It shares only the word list with the real ones.
+// A slow, plain version of the rules, on strings. It shares only words.txt with the real ones.
 import random
+import ./day { Stage, first_day }
+import ./deal { deal }
 import ./dune { Tile }
 import ./game { Game, Puzzle }
+import ./goals { goals_met }
 import ./grid { Cell, Direction, Order }
 import ./sketch { dune_of, letters_of }
-import ./words { is_word }
 
-type Model { stacks: List<Text>, score: Int = 0, scored: Int = 0, lost: Int = 0 }
+const word_file: Str = embed "words.txt"
+const dictionary = Set.of(word_file.words().list().map(word => Text(word)))
+
+data Credit { word: Text, round: Int, has_bonus: Bool, points: Int }
+
+type Model {
+  stacks: List<Text>,
+  buried: Text,
+  credits: List<Credit> = [],
+  scored: Text = "",
+  lost: Text = "",
+}
 
 fn Model.lift(edit self, cell: Int) -> Text {
   stack = copy @stacks[cell]
@@ -14,10 +27,10 @@ fn Model.lift(edit self, cell: Int) -> Text {
   stack[stack.size - 1..]
 }
 
-// Returns how many stacks toppled.
-fn Model.settle(edit self, order: [Direction]) -> Int {
+// Returns the stacks that toppled, wave by wave.
+fn Model.settle(edit self, order: [Direction]) -> List<List<Int>> {
   full = List.filled_by(25, cell => cell).filter(cell => @stacks[cell].size > 3)
-  if full.is_empty() { return 0 }
+  if full.is_empty() { return [] }
   for cell in full {
     for direction in order {
       letter = @lift(cell)
@@ -26,12 +39,12 @@ fn Model.settle(edit self, order: [Direction]) -> Int {
         :south if cell < 20 => @stacks[cell + 5].add(letter)
         :west if cell % 5 > 0 => @stacks[cell - 1].add(letter)
         :east if cell % 5 < 4 => @stacks[cell + 1].add(letter)
-        else => @lost += 1
+        else => @lost.add(letter)
       }
     }
   }
 
-  full.size + @settle(order)
+  [full] + @settle(order)
 }
 
 fn Model.boom(edit self, topples: Int, round: Int) {
@@ -40,8 +53,11 @@ fn Model.boom(edit self, topples: Int, round: Int) {
     cells = List.filled_by(5, at => if line < 5 { line * 5 + at } else { at * 5 + line - 5 })
     tops = cells.map(cell => "{Char(@stacks[cell].bytes.last() else '.')}").join("")
     spans = [(0, 5, 60), (0, 4, 30), (1, 5, 30), (0, 3, 10), (1, 4, 10), (2, 5, 10)]
-    (from, to, points) = spans.first_where(span => is_word(tops[span.0..span.1])) else continue
-    @score += (points + topples) * round
+    (from, to, base) = spans.first_where(span => dictionary.has(tops[span.0..span.1])) else continue
+    word = Text(tops[from..to])
+    has_bonus = word == @buried
+    points = (base + topples) * round + if has_bonus { 100 } else { 0 }
+    @credits.push(Credit { word, round, has_bonus, points })
     for cell in cells {
       if not @stacks[cell].is_empty() { blown.add(cell) }
     }
@@ -49,10 +65,47 @@ fn Model.boom(edit self, topples: Int, round: Int) {
     for cell in cells[from..to] { in_words.add(cell) }
   }
 
-  for cell in blown { _ = @lift(cell) }
-  @scored += in_words.size
-  @lost += blown.size - in_words.size
+  for cell in 0..25 {
+    if not blown.has(cell) { continue }
+    letter = @lift(cell)
+    if in_words.has(cell) { @scored.add(letter) } else { @lost.add(letter) }
+  }
+
   if not blown.is_empty() { @boom(topples, round + 1) }
+}
+
+fn Model.stars(self, par: Int) -> List<Bool> {
+  [
+    @credits.any(credit => credit.word == @buried),
+    @credits.size >= 5,
+    @credits.sum(credit => credit.points) >= par,
+  ]
+}
+
+// Plays the drops in both versions, and compares them after each. Returns the words that boomed.
+fn compare(puzzle: Puzzle, drops: [Cell], par: Int) -> List<Credit> {
+  var game = Game(puzzle)
+  var model = Model { stacks: puzzle.start.stacks.map(letters_of), buried: puzzle.buried }
+  for at, cell in drops {
+    outcome = game.drop(cell) else never
+    model.stacks[cell].push_char(puzzle.hand[at].letter)
+    waves = model.settle(puzzle.order)
+    expect outcome.turn.waves.map(wave => wave.cells.map(toppled => Int(toppled))) == waves
+    expect outcome.turn.settled().stacks.map(letters_of) == model.stacks
+
+    model.boom(waves.sum(wave => wave.size), 1)
+    expect game.dune.stacks.map(letters_of) == model.stacks
+    expect letters_of(game.dune.scored) == model.scored and letters_of(game.dune.lost) == model.lost
+    expect game.finds.map(find => {
+      Credit { word: find.text, round: find.round, has_bonus: find.is_buried, points: find.points }
+    }) == model.credits
+
+    expect game.score() == model.credits.sum(credit => credit.points)
+    met = goals_met(game.finds, par)
+    expect [met.has(:buried), met.has(:words), met.has(:par)] == model.stars(par)
+  }
+
+  model.credits
 }
 
 // These few letters make many words.
@@ -73,17 +126,39 @@ fn any_puzzle(edit rng: random.Rng, drop_count: Int) -> Puzzle {
   }
 }
 
-test "a game goes just as the plain version does" (seed: Int, drops: List<Cell>) {
+// A word that's picked blindly would seldom boom, so this buries one that the drops are known to
+// make.
+fn compare_random(seed: Int, drops: [Cell]) -> List<Credit> {
   var rng = random.new(seed)
   puzzle = any_puzzle(edit rng, drops.size)
-  var game = Game(puzzle), model = Model { stacks: puzzle.start.stacks.map(letters_of) }
-  for at, cell in drops {
-    _ = game.drop(cell)
-    model.stacks[cell].push_char(puzzle.hand[at].letter)
-    topples = model.settle(puzzle.order)
-    model.boom(topples, 1)
-    expect game.dune.stacks.map(letters_of) == model.stacks
-    expect (game.score(), game.dune.scored.size, game.dune.lost.size)
-      == (model.score, model.scored, model.lost)
+  par = rng.below(300)
+  buried = rng.choice(compare(puzzle, drops, par))?.word else return []
+  compare(Puzzle.of(puzzle.start, puzzle.hand, puzzle.order, buried) else never, drops, par)
+}
+
+test "a game goes just as the plain version does" (seed: Int, drops: List<Cell>) {
+  _ = compare_random(seed, drops)
+}
+
+test "so do games whose buried word comes as an echo, or comes twice" {
+  cells: List<Cell> = List.filled_by(25, at => at * 7 % 25)
+  bonuses =
+    List.filled_by(100, seed => compare_random(seed, cells).filter(credit => credit.has_bonus))
+  expect bonuses.any(credits => credits.any(credit => credit.round > 2))
+  expect bonuses.any(credits => credits.size > 1)
+}
+
+test "so does a day's dune, on the fox's trail and off it" (
+  days: u16,
+  stage: Stage,
+  strays: [Cell; 5],
+) {
+  dealt = deal(first_day.plus_days(days) else never, stage)
+  for followed in 0..5 {
+    _ = compare(dealt.puzzle, dealt.trail[..followed] + strays[followed..], dealt.par)
   }
+
+  credits = compare(dealt.puzzle, dealt.trail, dealt.par)
+  expect credits.any(credit => credit.has_bonus) and credits.size >= 5
+  expect credits.sum(credit => credit.points) == dealt.par
 }
