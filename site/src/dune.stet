@@ -34,7 +34,13 @@ pub fn Dune.new(take stacks: Stacks) -> Dune {
 
 pub fn Dune.tile_count(self) -> Int { @stacks.sum(stack => stack.size) }
 
-pub fn Dune.top(self, cell: Cell) -> Tile? { @stacks[cell].last() }
+pub fn Dune.top(self, cell: Cell) -> Tile? {
+  // It's the tile that was added last, and that would leave first.
+  spec stack = @stacks[cell]
+  claim if stack.is_empty() { result is none } else { result == stack[stack.size - 1] }
+
+  @stacks[cell].last()
+}
 
 pub fn Dune.is_full(self, cell: Cell) -> Bool { @stacks[cell].size >= full_height }
 

@@ -31,6 +31,14 @@ pub fn cell_at(row: Int, column: Int) -> Cell? {
 }
 
 pub fn neighbor(cell: Cell, direction: Direction) -> Cell? {
+  // North is the row above, and nothing wraps round an edge.
+  claim match direction {
+    :north => if cell >= side { result == cell - side } else { result is none }
+    :south => if cell < cell_count - side { result == cell + side } else { result is none }
+    :west => if cell % side > 0 { result == cell - 1 } else { result is none }
+    :east => if cell % side < side - 1 { result == cell + 1 } else { result is none }
+  }
+
   cell_at(row_of(cell) + direction.rows, column_of(cell) + direction.columns)
 }
 

@@ -1,6 +1,6 @@
 // Finds the words that a dune is showing. Rows read left to right, and columns top to bottom.
 import ./dune { Dune }
-import ./grid { Cell, Direction, side }
+import ./grid { Cell, Direction, column_of, row_of, side }
 import ./words { is_word, longest, shortest }
 
 pub type Axis = row | column
@@ -13,6 +13,10 @@ pub const lines: List<Line> = List.filled_by(side, number => Line { axis: :row, 
 pub fn Line.cell(self, place: Int) -> Cell {
   require 0 <= place < side
 
+  // Places count rightward along a row, and down a column.
+  claim (row_of(result), column_of(result))
+    == if @axis == :row { (@number, place) } else { (place, @number) }
+
   match @axis {
     :row => @number * side + place
     :column => place * side + @number
@@ -23,7 +27,11 @@ pub fn Line.direction(self) -> Direction {
   if @axis == :row { :east } else { :south }
 }
 
-pub fn Line.has(self, cell: Cell) -> Bool { @place_of(cell) is not none }
+pub fn Line.has(self, cell: Cell) -> Bool {
+  claim result == (@number == if @axis == :row { row_of(cell) } else { column_of(cell) })
+
+  @place_of(cell) is not none
+}
 
 // How far along the line a cell is, or none if it isn't on it.
 pub fn Line.place_of(self, cell: Cell) -> Int? {
@@ -39,6 +47,8 @@ pub fn Line.place_of(self, cell: Cell) -> Int? {
 pub data Word { text: Text, line: Line, from: Int, to: Int } where 0 <= from < to <= side
 
 pub fn Word.covers(self, cell: Cell) -> Bool {
+  claim result == any place in @from..@to { @line.cell(place) == cell }
+
   @line.place_of(cell) is some(place) and @from <= place < @to
 }
 
@@ -58,7 +68,7 @@ pub fn spelling(dune: Dune, line: Line, from: Int, to: Int) -> Text? {
 
 pub spec fn spells_word(dune: Dune, line: Line, from: Int, to: Int) -> Bool {
   0 <= from
-    and from + shortest <= to <= side
+    and from + 3 <= to <= side
     and spelling(dune, line, from, to) is some(text)
     and is_word(text)
 }
@@ -70,7 +80,7 @@ pub spec fn shows_word(dune: Dune, line: Line) -> Bool {
 }
 
 pub spec fn Word.is_showing(self, dune: Dune) -> Bool {
-  spelling(dune, @line, @from, @to) == @text and is_word(@text)
+  spells_word(dune, @line, @from, @to) and spelling(dune, @line, @from, @to) == @text
 }
 
 // The longest word in a line. If two are as long, it's the one that starts first.
@@ -79,7 +89,10 @@ pub fn word_in(dune: Dune, line: Line) -> Word? {
   claim if result is some(word) {
     word.line == line and word.is_showing(dune) and every from in 0..side {
       every to in 0..=side {
-        if spells_word(dune, line, from, to) { to - from <= word.to - word.from }
+        if spells_word(dune, line, from, to) {
+          to - from < word.to - word.from
+            or (to - from == word.to - word.from and word.from <= from)
+        }
       }
     }
   }
@@ -101,6 +114,11 @@ pub fn words_on(dune: Dune) -> List<Word> {
     if shows_word(dune, line) {
       any word in result { word.line == line }
     }
+  }
+
+  // No word is listed, and so scored, twice.
+  claim every later in 0..result.size {
+    every earlier in 0..later { result[earlier].line != result[later].line }
   }
 
   lines.filter_map(line => word_in(dune, line))

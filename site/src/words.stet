@@ -6,10 +6,29 @@ pub const longest = 5
 const source: Str = embed "words.txt"
 
 // In alphabetical order, so that a word can be found by halving.
-const sorted: List<Text> = source.words().list().map(word => Text(word)).sorted()
+type Dictionary { words: List<Text> }
+  claim every later in 0..@words.size {
+    every earlier in 0..later { @words[earlier] <= @words[later] }
+  }
+
+fn Dictionary.new(words: [Text]) -> Dictionary {
+  claim is_permutation(result.words, words)
+
+  Dictionary { words: words.sorted() }
+}
+
+fn Dictionary.has(self, text: Str) -> Bool {
+  claim result == @words.has(text)
+
+  @words.get(@words.partition_point(word => word < text)) == text
+}
+
+const dictionary = Dictionary(source.words().list().map(word => Text(word)))
 
 pub fn is_word(text: Str) -> Bool {
-  sorted.get(sorted.partition_point(word => word < text)) == text
+  claim result == dictionary.words.has(text)
+
+  dictionary.has(text)
 }
 
 test "every entry is three to five capitals, comes once, and can be found" {
@@ -18,7 +37,7 @@ test "every entry is three to five capitals, comes once, and can be found" {
     expect is_word(word)
   }
 
-  expect Set.of(sorted).size == sorted.size
+  expect Set.of(dictionary.words).size == dictionary.words.size
 }
 
 expect is_word("SAND") and is_word("DUNES") and is_word("ZOO")
