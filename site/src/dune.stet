@@ -50,31 +50,42 @@ pub fn Dune.is_settled(self) -> Bool {
   @stacks.all(stack => stack.size < full_height)
 }
 
+// The tile goes on top of that stack, and nothing else moves.
+pub spec fn is_landing(before: Dune, cell: Cell, tile: Tile, after: Dune) -> Bool {
+  after.stacks == before.stacks.with_item_at(cell, before.stacks[cell] + [tile])
+    and after.dealt == before.dealt + [tile]
+    and after.scored == before.scored
+    and after.lost == before.lost
+}
+
 pub fn Dune.add(edit self, cell: Cell, tile: Tile) {
-  claim @stacks == (old @stacks).with_item_at(cell, old @stacks[cell] + [tile])
-  claim @dealt == old @dealt + [tile] and @scored == old @scored and @lost == old @lost
+  claim is_landing(old self, cell, tile, self)
 
   @stacks[cell].push(tile)
   @dealt.push(tile)
 }
 
-// Sends the stack's top four letters to its neighbors, one each, in the marked order.
+// A stack's top four letters go to its neighbors, one each, in the marked order. No other stack
+// changes.
+pub spec fn is_topple(before: Stacks, cell: Cell, order: Order, after: Stacks) -> Bool {
+  stack = before[cell]
+  stack.size >= 4
+    and after[cell] == stack[..stack.size - 4]
+    and every turn in 0..4 {
+      if neighbor(cell, order[turn]) is some(next) {
+        after[next] == before[next] + [stack[stack.size - 1 - turn]]
+      }
+    }
+    and every other in 0..cell_count {
+      other == cell
+        or after[other] == before[other]
+        or any turn in 0..4 { neighbor(cell, order[turn]) == other }
+    }
+}
+
 pub fn Dune.topple(edit self, cell: Cell, order: Order) {
   proved require @is_full(cell)
-  spec stack = old @stacks[cell]
-  claim @stacks[cell] == stack[..stack.size - full_height]
-  claim every turn in 0..4 {
-    if neighbor(cell, order[turn]) is some(next) {
-      @stacks[next] == old @stacks[next] + [stack[stack.size - 1 - turn]]
-    }
-  }
-
-  claim every other in 0..cell_count {
-    other == cell
-      or @stacks[other] == old @stacks[other]
-      or any turn in 0..4 { neighbor(cell, order[turn]) == other }
-  }
-
+  claim is_topple(old @stacks, cell, order, @stacks)
   claim @dealt == old @dealt and @scored == old @scored
   claim energy(@stacks) < energy(old @stacks)
 

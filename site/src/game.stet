@@ -65,6 +65,9 @@ pub fn Game.preview(self, cell: Cell) -> Outcome? {
     outcome.turn.before == @dune and outcome.turn.cell == cell and outcome.turn.tile == @next_tile()
   }
 
+  // Its stacks topple in the order that's marked on this puzzle.
+  claim if result is some(outcome) { outcome.turn.order == @puzzle.order }
+
   turn = play(@dune, cell, try @next_tile(), @puzzle.order)
   finds = finds_of(turn, @puzzle.buried)
   Outcome { turn, finds }

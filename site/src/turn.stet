@@ -1,11 +1,36 @@
 // All that one drop sets off: first the avalanche, to its end, and then the booms.
-import ./dune { Dune, Tile }
+import ./dune { Dune, Stacks, Tile, is_landing, is_topple }
 import ./energy { energy }
 import ./grid { Cell, Order, cell_count }
 import ./reading { Word, words_on }
 
 // The stacks that were full at the same moment. They topple in reading order.
 pub data Wave { before: Dune, cells: List<Cell>, after: Dune }
+
+// Just the full stacks topple, each once and in the marked order, and nothing is scored.
+spec fn Wave.follows(self, order: Order) -> Bool {
+  not @cells.is_empty()
+    and every cell in 0..cell_count { @cells.has(cell) == (@before.stacks[cell].size >= 4) }
+    and every at in 1..@cells.size { @cells[at - 1] < @cells[at] }
+    and topple_one_by_one(@before.stacks, @cells, order, @after.stacks)
+    and @after.scored == @before.scored
+    and @after.dealt == @before.dealt
+}
+
+spec fn topple_one_by_one(before: Stacks, cells: [Cell], order: Order, after: Stacks) -> Bool {
+  last = cells.last() else return after == before
+  any between: Stacks {
+    topple_one_by_one(before, cells[..cells.size - 1], order, between)
+      and is_topple(between, last, order, after)
+  }
+}
+
+// Each wave begins where the last one ended, and none is left out.
+spec fn waves_lead(from: Dune, waves: [Wave], to: Dune) -> Bool {
+  every at in 0..waves.size {
+    waves[at].before == if at == 0 { from } else { waves[at - 1].after }
+  } and to == if waves.is_empty() { from } else { waves[waves.size - 1].after }
+}
 
 // The words that were showing at the same moment.
 pub type Boom {
@@ -16,34 +41,62 @@ pub type Boom {
   // Words are judged only after the avalanche ends.
   claim @before.is_settled() and @words == words_on(@before)
 
-pub data Turn {
-  before: Dune,
-  cell: Cell,
-  tile: Tile,
-  waves: List<Wave>,
-  booms: List<Boom>,
-  after: Dune,
+pub type Turn {
+  pub readonly before: Dune,
+  pub readonly cell: Cell,
+  pub readonly tile: Tile,
+  pub readonly order: Order,
+  pub readonly waves: List<Wave>,
+  pub readonly booms: List<Boom>,
+  pub readonly after: Dune,
+}
+  // The tile lands, and then the waves lead from there to the dune that's judged.
+  claim is_landing(@before, @cell, @tile, first_dune(@waves, judged_dune(@booms, @after)))
+  claim waves_lead(
+    first_dune(@waves, judged_dune(@booms, @after)),
+    @waves,
+    judged_dune(@booms, @after),
+  )
+  claim every wave in @waves { wave.follows(@order) }
+  claim @after.is_settled() and words_on(@after).is_empty()
+
+spec fn first_dune(waves: [Wave], judged: Dune) -> Dune {
+  if waves.is_empty() { judged } else { waves[0].before }
+}
+
+spec fn judged_dune(booms: [Boom], after: Dune) -> Dune {
+  if booms.is_empty() { after } else { booms[0].before }
 }
 
 pub fn Turn.topples(self) -> Int { @waves.sum(wave => wave.cells.size) }
 
 // The dune with the tile on it, before anything has toppled.
 pub fn Turn.landed(self) -> Dune {
+  claim result == first_dune(@waves, judged_dune(@booms, @after))
+
   var landed = @before
   landed.add(@cell, @tile)
   landed
 }
 
 // The dune when the avalanche has ended, before anything booms.
-pub fn Turn.settled(self) -> Dune { @booms.first()?.before else @after }
+pub fn Turn.settled(self) -> Dune {
+  claim waves_lead(@landed(), @waves, result) and result.is_settled()
+
+  @booms.first()?.before else @after
+}
 
 // The words that the settled dune shows, which leaves out any echoes.
-pub fn Turn.first_words(self) -> List<Word> { @booms.first()?.words else [] }
+pub fn Turn.first_words(self) -> List<Word> {
+  claim result == words_on(@settled())
+
+  @booms.first()?.words else []
+}
 
 pub fn play(before: Dune, cell: Cell, tile: Tile, order: Order) -> Turn {
   claim terminates
   claim result.before == before and result.cell == cell and result.tile == tile
-  claim result.after.is_settled() and words_on(result.after).is_empty()
+  claim result.order == order
   claim result.after.dealt == before.dealt + [tile]
   claim if result.booms.is_empty() { result.after.scored == before.scored }
 
@@ -51,16 +104,19 @@ pub fn play(before: Dune, cell: Cell, tile: Tile, order: Order) -> Turn {
   after.add(cell, tile)
   waves = avalanche(edit after, order)
   booms = boom_until_quiet(edit after)
-  Turn { before, cell, tile, waves, booms, after }
+  Turn { before, cell, tile, order, waves, booms, after }
 }
 
 fn avalanche(edit dune: Dune, order: Order) -> List<Wave> {
   claim terminates
   claim dune.is_settled() and dune.dealt == old dune.dealt and dune.scored == old dune.scored
+  claim every wave in result { wave.follows(order) }
+  claim waves_lead(old dune, result, dune)
 
   var waves = List<Wave>()
   while not dune.is_settled() {
     decreases energy(dune.stacks)
+    invariant waves_lead(old dune, waves, dune)
 
     waves.push(topple_full_stacks(edit dune, order))
   }
@@ -69,12 +125,14 @@ fn avalanche(edit dune: Dune, order: Order) -> List<Wave> {
 }
 
 fn topple_full_stacks(edit dune: Dune, order: Order) -> Wave {
-  claim dune.dealt == old dune.dealt and dune.scored == old dune.scored
-  claim if not (old dune).is_settled() { energy(dune.stacks) < energy(old dune.stacks) }
+  proved require not dune.is_settled()
+  claim result.before == old dune and result.after == dune and result.follows(order)
+  claim energy(dune.stacks) < energy(old dune.stacks)
 
   before = copy dune
   var cells = List<Cell>()
   for cell in 0..cell_count {
+    invariant topple_one_by_one(before.stacks, cells, order, dune.stacks)
     invariant every later in cell..cell_count {
       dune.stacks[later].size >= before.stacks[later].size
     }
@@ -98,7 +156,7 @@ fn boom_until_quiet(edit dune: Dune) -> List<Boom> {
   proved require dune.is_settled()
   claim terminates
   claim dune.is_settled() and words_on(dune).is_empty() and dune.dealt == old dune.dealt
-  claim if result.is_empty() { dune == old dune }
+  claim judged_dune(result, dune) == old dune
 
   var booms = List<Boom>()
   loop {
