@@ -39,7 +39,48 @@ pub type Boom {
   pub readonly after: Dune,
 }
   // Words are judged only after the avalanche ends.
-  claim @before.is_settled() and @words == words_on(@before)
+  claim @before.is_settled() and @words == words_on(@before) and not @words.is_empty()
+  claim is_blown_away(@before, @words, @after)
+
+// Every stack in a line that booms loses its top letter, and only one even where two lines cross.
+// The words' letters are scored, and the others go over the edge.
+spec fn is_blown_away(before: Dune, words: [Word], after: Dune) -> Bool {
+  after.scored == before.scored + tiles_in(before, words)
+    and after.dealt == before.dealt
+    and every cell in 0..cell_count { after.stacks[cell] == left_at(before, words, cell) }
+}
+
+spec fn left_at(dune: Dune, words: [Word], cell: Cell) -> [Tile] {
+  stack = dune.stacks[cell]
+  is_blown = words.any(word => word.line.has(cell)) and not stack.is_empty()
+  if is_blown { stack[..stack.size - 1] } else { stack }
+}
+
+// The tiles that spell these words, each once.
+spec fn tiles_in(dune: Dune, words: [Word]) -> [Tile] {
+  range_list(0, cell_count).flat_map(cell => scored_at(dune, words, cell))
+}
+
+spec fn scored_at(dune: Dune, words: [Word], cell: Int) -> [Tile] {
+  if 0 <= cell < cell_count
+      and words.any(word => word.covers(cell))
+      and dune.top(cell) is some(top) {
+    [top]
+  } else {
+    []
+  }
+}
+
+pub spec fn tiles_scored_by(booms: [Boom]) -> [Tile] {
+  booms.flat_map(boom => tiles_in(boom.before, boom.words))
+}
+
+// Each echo begins where the last boom ended, and none is left out.
+spec fn booms_lead(from: Dune, booms: [Boom], to: Dune) -> Bool {
+  every at in 0..booms.size {
+    booms[at].before == if at == 0 { from } else { booms[at - 1].after }
+  } and to == if booms.is_empty() { from } else { booms[booms.size - 1].after }
+}
 
 pub type Turn {
   pub readonly before: Dune,
@@ -58,7 +99,12 @@ pub type Turn {
     judged_dune(@booms, @after),
   )
   claim every wave in @waves { wave.follows(@order) }
+  // The booms lead on from there, until nothing is left to topple or to boom.
+  claim booms_lead(judged_dune(@booms, @after), @booms, @after)
   claim @after.is_settled() and words_on(@after).is_empty()
+  // The letters that a drop scores are just those of its booms' words.
+  claim @after.scored == @before.scored + tiles_scored_by(@booms)
+  claim @after.dealt == @before.dealt + [@tile]
 
 spec fn first_dune(waves: [Wave], judged: Dune) -> Dune {
   if waves.is_empty() { judged } else { waves[0].before }
@@ -97,8 +143,6 @@ pub fn play(before: Dune, cell: Cell, tile: Tile, order: Order) -> Turn {
   claim terminates
   claim result.before == before and result.cell == cell and result.tile == tile
   claim result.order == order
-  claim result.after.dealt == before.dealt + [tile]
-  claim if result.booms.is_empty() { result.after.scored == before.scored }
 
   var after = before
   after.add(cell, tile)
@@ -156,11 +200,14 @@ fn boom_until_quiet(edit dune: Dune) -> List<Boom> {
   proved require dune.is_settled()
   claim terminates
   claim dune.is_settled() and words_on(dune).is_empty() and dune.dealt == old dune.dealt
-  claim judged_dune(result, dune) == old dune
+  claim booms_lead(old dune, result, dune)
+  claim dune.scored == old dune.scored + tiles_scored_by(result)
 
   var booms = List<Boom>()
   loop {
     decreases dune.tile_count()
+    invariant booms_lead(old dune, booms, dune)
+    invariant dune.scored == old dune.scored + tiles_scored_by(booms)
 
     words = words_on(dune)
     if words.is_empty() { return booms }
@@ -170,20 +217,9 @@ fn boom_until_quiet(edit dune: Dune) -> List<Boom> {
   }
 }
 
-// Every stack in a line that booms loses its top letter, and only one even where two lines cross.
-// The words' letters are scored, and the others go over the edge.
 fn blow_away(edit dune: Dune, words: [Word]) {
   proved require dune.is_settled() and words == words_on(dune) and not words.is_empty()
-  claim every cell in 0..cell_count {
-    spec stack = old dune.stacks[cell]
-    is_blown = words.any(word => word.line.has(cell)) and not stack.is_empty()
-    dune.stacks[cell] == if is_blown { stack[..stack.size - 1] } else { stack }
-  }
-
-  claim dune.scored
-    == old dune.scored
-      + range_list(0, cell_count).flat_map(cell => scored_at(old dune, words, cell))
-  claim dune.dealt == old dune.dealt
+  claim is_blown_away(old dune, words, dune)
   claim dune.tile_count() < old dune.tile_count()
 
   // The first word's first letter is sure to go.
@@ -191,19 +227,13 @@ fn blow_away(edit dune: Dune, words: [Word]) {
   prove words[0].line.has(first) and dune.top(first) is not none
   for cell in 0..cell_count {
     invariant dune.tile_count() <= old dune.tile_count() - if cell > first { 1 } else { 0 }
+    invariant every later in cell..cell_count { dune.stacks[later] == old dune.stacks[later] }
+    invariant every done in 0..cell { dune.stacks[done] == left_at(old dune, words, done) }
+    invariant dune.scored
+      == old dune.scored + range_list(0, cell).flat_map(done => scored_at(old dune, words, done))
 
     if words.any(word => word.line.has(cell)) and dune.top(cell) is not none {
       dune.blow_off(cell, words.any(word => word.covers(cell)))
     }
-  }
-}
-
-spec fn scored_at(dune: Dune, words: [Word], cell: Int) -> [Tile] {
-  if 0 <= cell < cell_count
-      and words.any(word => word.covers(cell))
-      and dune.top(cell) is some(top) {
-    [top]
-  } else {
-    []
   }
 }
