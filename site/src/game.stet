@@ -2,8 +2,8 @@
 import ./dune { Dune, Tile }
 import ./grid { Cell, Order }
 import ./reading { words_on }
-import ./scoring { Find, finds_of, total_of }
-import ./turn { Turn, play }
+import ./scoring { Find, are_credits, finds_of, total_of, words_of }
+import ./turn { Boom, Turn, play, tiles_scored_by }
 
 pub type Puzzle {
   pub readonly start: Dune,
@@ -31,6 +31,8 @@ pub type Game {
   pub readonly dune: Dune,
   pub readonly drops: List<Cell>,
   pub readonly finds: List<Find>,
+  // Every boom so far, for the claims to name.
+  booms: ProofOnly<List<Boom>>,
 }
   // Between drops, no stack is full and no word is left showing.
   claim is_quiet(@dune)
@@ -38,9 +40,13 @@ pub type Game {
   // dropped.
   claim @drops.size <= @puzzle.hand.size
   claim @dune.dealt == @puzzle.start.dealt + @puzzle.hand[..@drops.size]
+  // The scored letters are just the tiles of the words that the player is credited with.
+  claim @dune.scored == @puzzle.start.scored + tiles_scored_by(@booms)
+  claim @finds.map(find => find.text) == words_of(@booms)
+  claim every find in @finds { find.is_buried == (find.text == @puzzle.buried) }
 
 pub fn Game.new(puzzle: Puzzle) -> Game {
-  Game { puzzle, dune: puzzle.start, drops: [], finds: [] }
+  Game { puzzle, dune: puzzle.start, drops: [], finds: [], booms: proof_only([]) }
 }
 
 // Drops that come after the hand has run out are ignored.
@@ -67,6 +73,7 @@ pub fn Game.preview(self, cell: Cell) -> Outcome? {
 
   // Its stacks topple in the order that's marked on this puzzle.
   claim if result is some(outcome) { outcome.turn.order == @puzzle.order }
+  claim if result is some(outcome) { are_credits(outcome.finds, outcome.turn, @puzzle.buried) }
 
   turn = play(@dune, cell, try @next_tile(), @puzzle.order)
   finds = finds_of(turn, @puzzle.buried)
@@ -91,5 +98,6 @@ pub fn Game.drop(edit self, cell: Cell) -> Outcome? {
   @dune = outcome.turn.after
   @drops.push(cell)
   @finds.extend(outcome.finds)
+  @booms = proof_only(@booms + outcome.turn.booms)
   outcome
 }

@@ -1,5 +1,5 @@
 // What a drop's words are worth.
-import ./turn { Turn }
+import ./turn { Boom, Turn }
 
 pub const buried_bonus = 100
 
@@ -20,13 +20,54 @@ pub fn find_of(text: Str, topples: Int, round: Int, buried: Str) -> Find {
   Find { text, round, is_buried, points }
 }
 
+// The words that boomed, in order.
+pub spec fn words_of(booms: [Boom]) -> [Text] {
+  booms.flat_map(boom => boom.words.map(word => word.text))
+}
+
+// The round of each word in the first `count` booms.
+spec fn rounds_of(booms: [Boom], count: Int) -> [Int] {
+  require 0 <= count <= booms.size
+
+  if count == 0 { return [] }
+  rounds_of(booms, count - 1) + booms[count - 1].words.map(_ => count)
+}
+
+// Each word that boomed is listed once, in order, with its round and its points.
+pub spec fn are_credits(finds: [Find], turn: Turn, buried: Str) -> Bool {
+  finds.map(find => find.text) == words_of(turn.booms)
+    and finds.map(find => find.round) == rounds_of(turn.booms, turn.booms.size)
+    and every find in finds {
+      is_priced(find, turn.waves.sum(wave => wave.cells.size), buried)
+    }
+}
+
+// The buried word is known by its spelling, so it counts whichever tiles spell it.
+spec fn is_priced(find: Find, topples: Int, buried: Str) -> Bool {
+  base = if find.text.size == 5 { 60 } else if find.text.size == 4 { 30 } else { 10 }
+  find.is_buried == (find.text == buried)
+    and find.points == (base + topples) * find.round + if find.is_buried { 100 } else { 0 }
+}
+
 pub fn finds_of(turn: Turn, buried: Str) -> List<Find> {
+  claim are_credits(result, turn, buried)
+
   // A word that booms never costs the player anything.
   claim every find in result { find.points > 0 }
 
   var finds = List<Find>()
   for index, boom in turn.booms {
-    for word in boom.words {
+    invariant finds.map(find => find.text) == words_of(turn.booms[..index])
+    invariant finds.map(find => find.round) == rounds_of(turn.booms, index)
+    invariant every find in finds { is_priced(find, turn.topples(), buried) }
+
+    for at, word in boom.words {
+      invariant finds.map(find => find.text)
+        == words_of(turn.booms[..index]) + boom.words[..at].map(done => done.text)
+      invariant finds.map(find => find.round)
+        == rounds_of(turn.booms, index) + boom.words[..at].map(_ => index + 1)
+      invariant every find in finds { is_priced(find, turn.topples(), buried) }
+
       finds.push(find_of(word.text, turn.topples(), index + 1, buried))
     }
   }
