@@ -2,7 +2,10 @@
 import ./dune { Dune, Tile }
 import ./grid { Cell, Order }
 import ./reading { words_on }
-import ./scoring { Find, are_credits, finds_of, total_of, words_of }
+import ./scoring {
+  Find, are_credits, finds_of, only_words_are_listed, scored_tile_is_listed, total_of, words_of,
+}
+import ./words { is_word }
 import ./turn { Boom, Turn, play, tiles_scored_by }
 
 pub type Puzzle {
@@ -18,6 +21,14 @@ pub type Puzzle {
 fn is_quiet(dune: Dune) -> Bool { dune.is_settled() and words_on(dune).is_empty() }
 
 pub fn Puzzle.of(start: Dune, hand: [Tile], order: Order, buried: Str) -> Puzzle? {
+  claim (result is not none) == is_quiet(start)
+  claim if result is some(puzzle) {
+    puzzle.start == start
+      and puzzle.hand == hand
+      and puzzle.order == order
+      and puzzle.buried == buried
+  }
+
   if is_quiet(start) { Puzzle { start, hand, order, buried } } else { none }
 }
 
@@ -46,11 +57,16 @@ pub type Game {
   claim every find in @finds { find.is_buried == (find.text == @puzzle.buried) }
 
 pub fn Game.new(puzzle: Puzzle) -> Game {
+  claim result.puzzle == puzzle and result.dune == puzzle.start
+  claim result.drops.is_empty() and result.finds.is_empty()
+
   Game { puzzle, dune: puzzle.start, drops: [], finds: [], booms: proof_only([]) }
 }
 
 // Drops that come after the hand has run out are ignored.
 pub fn Game.replay(puzzle: Puzzle, drops: [Cell]) -> Game {
+  claim result.puzzle == puzzle and result.drops == drops[..min(drops.size, puzzle.hand.size)]
+
   var game = Game(puzzle)
   for cell in drops { _ = game.drop(cell) }
   game
@@ -100,4 +116,59 @@ pub fn Game.drop(edit self, cell: Cell) -> Outcome? {
   @finds.extend(outcome.finds)
   @booms = proof_only(@booms + outcome.turn.booms)
   outcome
+}
+
+// No letter counts as "in words" without a word to show for it, and no nonsense is ever credited.
+pub proof fn nothing_is_scored_unseen(game: Game) {
+  claim every tile in game.dune.scored {
+    game.puzzle.start.scored.has(tile)
+      or any find in game.finds { find.text.chars.list().has(tile.letter) }
+  }
+
+  claim every find in game.finds { is_word(find.text) }
+
+  only_words_are_listed(game.booms)
+  prove every tile in tiles_scored_by(game.booms) {
+    any text in words_of(game.booms) { text.chars.list().has(tile.letter) }
+  } by {
+    scored_tile_is_listed(game.booms, tile)
+  }
+}
+
+// The page saves a drop, and then shows the game that it replays from the save. That game, too, is
+// the one that the preview promised.
+pub proof fn replay_keeps_the_preview(
+  puzzle: Puzzle,
+  drops: [Cell],
+  more_drops: [Cell],
+  cell: Cell,
+) {
+  require more_drops == drops + [cell]
+  claim if Game.replay(puzzle, drops) returns before
+      and before.preview(cell) returns some(outcome)
+      and Game.replay(puzzle, more_drops) returns after {
+    after.dune == outcome.turn.after and after.finds == before.finds + outcome.finds
+  }
+
+  prove every count in 0..=drops.size {
+    if Game.replay.given(puzzle, drops).reaches(count)
+        and Game.replay.given(puzzle, more_drops).reaches(count) {
+      identical(
+        Game.replay.given(puzzle, drops).after(count).game,
+        Game.replay.given(puzzle, more_drops).after(count).game,
+      )
+    }
+  }
+
+  prove if Game.replay(puzzle, drops) returns before {
+    identical(before, Game.replay.given(puzzle, drops).after(drops.size).game)
+  }
+
+  prove if Game.replay(puzzle, more_drops) returns after {
+    identical(after, Game.replay.given(puzzle, more_drops).after(drops.size + 1).game)
+  }
+
+  prove if Game.replay(puzzle, drops) returns before and Game.replay(puzzle, more_drops) returns _ {
+    identical(before, Game.replay.given(puzzle, more_drops).after(drops.size).game)
+  }
 }

@@ -1,5 +1,7 @@
 // What a drop's words are worth.
-import ./turn { Boom, Turn }
+import ./turn { Boom, Turn, scored_tile_is_in_a_word, tiles_scored_by }
+import ./dune { Tile }
+import ./words { is_word }
 
 pub const buried_bonus = 100
 
@@ -23,6 +25,26 @@ pub fn find_of(text: Str, topples: Int, round: Int, buried: Str) -> Find {
 // The words that boomed, in order.
 pub spec fn words_of(booms: [Boom]) -> [Text] {
   booms.flat_map(boom => boom.words.map(word => word.text))
+}
+
+pub proof fn scored_tile_is_listed(booms: [Boom], tile: Tile) {
+  require tiles_scored_by(booms).has(tile)
+  claim any text in words_of(booms) { text.chars.list().has(tile.letter) }
+
+  last = booms[booms.size - 1]
+  if tiles_scored_by([last]).has(tile) {
+    scored_tile_is_in_a_word(last, tile)
+  } else {
+    scored_tile_is_listed(booms[..booms.size - 1], tile)
+  }
+}
+
+pub proof fn only_words_are_listed(booms: [Boom]) {
+  claim every text in words_of(booms) { is_word(text) }
+
+  prove every boom in booms {
+    every word in boom.words { is_word(word.text) }
+  }
 }
 
 // The round of each word in the first `count` booms.

@@ -75,6 +75,19 @@ pub spec fn tiles_scored_by(booms: [Boom]) -> [Tile] {
   booms.flat_map(boom => tiles_in(boom.before, boom.words))
 }
 
+// Each tile that a boom scores is a letter of one of its words.
+pub proof fn scored_tile_is_in_a_word(boom: Boom, tile: Tile) {
+  require tiles_scored_by([boom]).has(tile)
+  claim any word in boom.words { word.text.chars.list().has(tile.letter) }
+
+  prove any cell in 0..cell_count { scored_at(boom.before, boom.words, cell).has(tile) }
+  prove every word in boom.words {
+    every place in word.from..word.to {
+      word.text.chars.list()[place - word.from] == boom.before.top(word.line.cell(place))?.letter
+    }
+  }
+}
+
 // Each echo begins where the last boom ended, and none is left out.
 spec fn booms_lead(from: Dune, booms: [Boom], to: Dune) -> Bool {
   every at in 0..booms.size {
