@@ -3,7 +3,7 @@
 import ./dune { Dune, Tile }
 import ./game { Outcome }
 import ./grid { Cell }
-import ./reading { Word }
+import ./reading { Word, words_on }
 import ./scoring { Find }
 
 pub type Event =
@@ -21,7 +21,23 @@ pub data Act {
   words_to_come: Int,
 }
 
+spec fn leads(from: Dune, acts: [Act], to: Dune) -> Bool {
+  not acts.is_empty()
+    and acts[0].before == from
+    and every at in 1..acts.size { acts[at].before == acts[at - 1].after }
+    and acts[acts.size - 1].after == to
+}
+
 pub fn acts_of(outcome: Outcome) -> List<Act> {
+  // What's played out leads from the dune before the drop to the one after it, with no jumps.
+  claim leads(outcome.turn.before, result, outcome.turn.after)
+  claim result.size == 1 + outcome.turn.waves.size + outcome.turn.booms.size
+
+  // No word is seen to boom while a stack is full.
+  claim every act in result {
+    if act.event is :boom(words, _) { act.before.is_settled() and words == words_on(act.before) }
+  }
+
   turn = outcome.turn
   var topples = 0, words_to_come = outcome.finds.size
   fall = Event.fall(turn.cell, turn.tile)
@@ -29,12 +45,26 @@ pub fn acts_of(outcome: Outcome) -> List<Act> {
     Act { event: fall, before: turn.before, after: turn.landed(), topples, words_to_come },
   ]
   for number, wave in turn.waves {
+    invariant acts.size == 1 + number
+    invariant leads(
+      turn.before,
+      acts,
+      if number == 0 { turn.landed() } else { turn.waves[number - 1].after },
+    )
+
     topples += wave.cells.size
     event = Event.wave(wave.cells, number)
     acts.push(Act { event, before: wave.before, after: wave.after, topples, words_to_come })
   }
 
   for index, boom in turn.booms {
+    invariant acts.size == 1 + turn.waves.size + index
+    invariant leads(
+      turn.before,
+      acts,
+      if index == 0 { turn.settled() } else { turn.booms[index - 1].after },
+    )
+
     event = Event.boom(boom.words, outcome.finds.filter(find => find.round == index + 1))
     acts.push(Act { event, before: boom.before, after: boom.after, topples, words_to_come })
     words_to_come -= boom.words.size

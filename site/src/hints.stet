@@ -14,6 +14,11 @@ pub fn hint_for(trail: [Cell], drops: [Cell]) -> Hint? {
     none => drops == trail
   }
 
+  // Hints can't go round in circles, since none undoes a drop that was on the trail.
+  claim if result is some(:undo(count)) {
+    trail.get(drops.size - count) != drops[drops.size - count]
+  }
+
   for at, cell in drops {
     if trail.get(at) != cell { return :undo(drops.size - at) }
   }

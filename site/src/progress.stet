@@ -16,7 +16,7 @@ pub data Record is Json {
 pub fn Record.star_count(self) -> Int { Goal.all.count(goal => @stars.has(goal)) }
 
 pub fn Record.update(edit self, drops: [Cell], score: u32, met: [Goal]) {
-  claim @drops == drops
+  claim @drops == drops and @had_hint == old @had_hint
 
   // Undo, Reset or a worse try never takes away a star or a best score.
   claim @best == max(old @best, score)
@@ -38,6 +38,11 @@ pub fn Progress.record(self, day: Date, stage: Stage) -> Record {
 }
 
 pub fn Progress.change(edit self, day: Date, stage: Stage, make_change: fn(edit Record)) {
+  // Every other record stays as it was.
+  claim every key, record in old @records {
+    key == key_of(day, stage) or @records.get(key) == record
+  }
+
   make_change(edit @records.get_or_insert(key_of(day, stage), Record {}))
 }
 
