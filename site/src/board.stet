@@ -15,7 +15,7 @@ pub view Board() {
   live scene = if playback.act is some(act) {
     scene_of(act, playback.progress, session.game.puzzle.order)
   } else if session.preview is some(outcome) {
-    aimed(outcome.turn, session.game.puzzle.order)
+    aimed(outcome.turn)
   } else {
     at_rest(session.game.dune)
   }

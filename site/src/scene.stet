@@ -1,6 +1,6 @@
 // What the canvas shows at one moment, as plain values that a test can read.
 import ./dune { Dune, Tile, full_height }
-import ./grid { Cell, Direction, Order }
+import ./grid { Cell, Direction }
 import ./layout { Point, center_of, pitch, tile_center }
 import ./reading { Word }
 import ./turn { Turn }
@@ -44,17 +44,17 @@ pub data Scene {
 pub fn at_rest(dune: Dune) -> Scene { Scene { stacked: stacked_on(dune) } }
 
 // The dune as it is now, marked with what a drop would do to it.
-pub fn aimed(turn: Turn, order: Order) -> Scene {
+pub fn aimed(turn: Turn) -> Scene {
   Scene {
     ..at_rest(turn.before),
     glows: turn.first_words().map(word => Glow { word, strength: 0.8, spread: 0.0 }),
     aim: turn.cell,
     will_topple: turn.waves.flat_map(wave => wave.cells),
-    chips: chips_for(turn, order),
+    chips: chips_for(turn),
   }
 }
 
-fn chips_for(turn: Turn, order: Order) -> List<Chip> {
+fn chips_for(turn: Turn) -> List<Chip> {
   center = center_of(turn.cell)
   if turn.waves.is_empty() {
     return [Chip { tile: turn.tile, at: center.moved(40.0, -40.0) }]
@@ -62,7 +62,8 @@ fn chips_for(turn: Turn, order: Order) -> List<Chip> {
 
   leaving = turn.landed().stacks[turn.cell].reversed()
   List.filled_by(full_height, at => {
-    Chip { tile: leaving[at], at: center.stepped(order[at], 0.56 * pitch), direction: order[at] }
+    direction = turn.order[at]
+    Chip { tile: leaving[at], at: center.stepped(direction, 0.56 * pitch), direction }
   })
 }
 

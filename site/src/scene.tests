@@ -1,8 +1,9 @@
+import ./grid { Order }
 import ./sketch { clockwise, dune_of }
 import ./turn { play }
 
-fn aim(rows: [Str], cell: Cell) -> Scene {
-  aimed(play(dune_of(rows), cell, Tile { id: -1, letter: 'T' }, clockwise), clockwise)
+fn aim(rows: [Str], cell: Cell, order: Order = clockwise) -> Scene {
+  aimed(play(dune_of(rows), cell, Tile { id: -1, letter: 'T' }, order))
 }
 
 test "each chip of a preview sits on the side that its letter would leave by" {
@@ -13,6 +14,12 @@ test "each chip of a preview sits on the side that its letter would leave by" {
 
   expect offsets == ["T 0 -65", "Z 65 0", "Q 0 65", "J -65 0"]
   expect scene.will_topple == [12, 13]
+}
+
+test "the chips follow the order that the drop was played in" {
+  scene = aim([". . . . .", ". . . . .", ". . JQZ . ."], 12, order: [:west, :south, :east, :north])
+  expect scene.chips.map(chip => "{chip.tile.letter} {chip.direction?.name else "stays"}")
+    == ["T west", "Z south", "Q east", "J north"]
 }
 
 test "a preview lights the line that would boom, and leaves the stacks as they are" {
