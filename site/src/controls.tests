@@ -18,6 +18,14 @@ test "following the hints earns all three stars on the hardest dune" {
   expect stars_on_tabs(tab) == [0, 0, 3] and tab.is_disabled("Hint")
 }
 
+test "someone who finds the whole trail unaided isn't marked as having had a hint" {
+  tab = open_tab("/")
+  for name in ["D5", "C3", "A1", "D5", "B2"] { tab.double_click(cell(name)) }
+  tab.press("h")
+  tab.click("Copy result")
+  expect tab.copied() == "The Booming Dune No. 60\n★★★ Dawn 339\n☆☆☆ Noon 0\n☆☆☆ Dusk 0"
+}
+
 test "off the trail, a hint counts down the drops to undo, and goes when the dune is left" {
   tab = open_tab("/")
   for name in ["A2", "A3"] { drop_on(tab, name) }

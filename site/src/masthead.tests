@@ -35,6 +35,22 @@ test "the day is the player's own, and midnight doesn't take away a game" {
   expect date(tab) == "No. 60 · Mar 1, 2027" and tab.count(css(".hand .tile")) == 5
 }
 
+test "a drop made after midnight is saved with the day that's open" {
+  set_time_limit(120s)
+  tab = open_blank_tab()
+  tab.set_time_zone("Pacific/Honolulu")
+  tab.visit("/")
+  tab.hide()
+  wait(61m)
+  tab.show()
+  drop_on(tab, "C3")
+  expect date(tab) == "No. 59 · Feb 28, 2027" and tab.count(css(".hand .tile")) == 4
+  tab.click("Today")
+  expect tab.count(css(".hand .tile")) == 5
+  tab.click("Previous day")
+  expect tab.count(css(".hand .tile")) == 4
+}
+
 test "the sound stays off after a reload" {
   tab = open_tab("/")
   tab.click("Turn sound off")

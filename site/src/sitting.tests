@@ -1,0 +1,122 @@
+// Two tabs wander over two days' dunes. After each step, the save and both screens are compared
+// with a plain record of what was played.
+import json
+import random
+import test_tabs { BrowserTab, css, open_tab, wait }
+import time { Date }
+import ./day { Stage }
+import ./deal { deal }
+import ./game { Game }
+import ./goals { Goal }
+import ./grid { Cell, name_of }
+import ./player { cell, open_dune }
+import ./progress { Progress, Record }
+
+with test_tabs
+
+const today = Date { year: 2027, month: 3, day: 1 }
+const yesterday = Date { year: 2027, month: 2, day: 28 }
+
+type Step = follow | stray | undo | reset | hint | change_stage | change_day | reload
+
+// Drops come most often, so that some games get to their end.
+const steps: List<Step> = List.filled(9, Step.follow) + Step.all + [Step.reset, :change_stage]
+
+data Seat { tab: BrowserTab, day: Date = today, stage: Stage = :dawn }
+
+type Diary { records: Map<(Date, Stage), Record> = Map() }
+
+fn Diary.record(self, day: Date, stage: Stage) -> Record {
+  @records.get((day, stage)) else Record {}
+}
+
+fn Diary.furthest_stage(self, day: Date) -> Stage {
+  for stage in [Stage.dusk, :noon] {
+    if @record(day, stage).drops.size > 0 { return stage }
+  }
+
+  :dawn
+}
+
+fn Diary.drop(edit self, seat: Seat, onto: Cell) {
+  edit record = @records.get_or_insert((seat.day, seat.stage), Record {})
+  if record.drops.size == 5 { return }
+
+  // The second click skips to the end of the drop.
+  seat.tab.double_click(cell(name_of(onto)))
+  record.drops.push(onto)
+  dealt = deal(seat.day, seat.stage)
+  game = Game.replay(dealt.puzzle, record.drops)
+  record.best = max(record.best, u32(game.score()))
+  record.stars =
+    Goal.all.filter(goal => record.stars.has(goal) or goal.is_met(game.finds, dealt.par))
+}
+
+fn Diary.take_step(edit self, edit seat: Seat, step: Step, edit rng: random.Rng) {
+  trail = deal(seat.day, seat.stage).trail
+  drops = copy @record(seat.day, seat.stage).drops
+  match step {
+    :follow => @drop(seat, trail[min(drops.size, 4)])
+    :stray => @drop(seat, rng.below(25))
+    :undo | :reset => {
+      seat.tab.press(if step == :undo { "u" } else { "r" })
+      kept = if step == :undo { max(drops.size - 1, 0) } else { 0 }
+      @records.get_or_insert((seat.day, seat.stage), Record {}).drops.truncate(kept)
+    }
+    :hint => {
+      seat.tab.press("h")
+      if drops != trail {
+        @records.get_or_insert((seat.day, seat.stage), Record {}).had_hint = true
+      }
+    }
+    :change_stage => {
+      seat.stage = Stage.all[rng.below(3)]
+      open_dune(seat.tab, seat.stage.name)
+    }
+    :change_day => {
+      seat.tab.click(if seat.day == today { "Previous day" } else { "Today" })
+      seat.day = if seat.day == today { yesterday } else { today }
+      seat.stage = @furthest_stage(seat.day)
+    }
+    :reload => {
+      seat.tab.reload()
+      seat.day = today
+      seat.stage = @furthest_stage(today)
+    }
+  }
+}
+
+fn Diary.check_screen(self, seat: Seat) {
+  record = @record(seat.day, seat.stage)
+  game = Game.replay(deal(seat.day, seat.stage).puzzle, record.drops)
+  best = if record.best > 0 { ", Best {record.best}" } else { "" }
+  expect seat.tab.texts(css(".score strong, .score small")).join(", ") == "{game.score()}{best}"
+  expect seat.tab.count(css(".goals .earned")) == record.stars.size
+  expect seat.tab.count(css(".hand .tile")) == 5 - record.drops.size
+  expect seat.tab.texts(css(".finds b")) == game.finds.map(find => copy find.text)
+  counts = [game.dune.tile_count(), game.dune.scored.size, game.dune.lost.size]
+  expect seat.tab.texts(css(".ledger dd")) == counts.map(count => "{count}")
+}
+
+fn Diary.check_save(self, tab: BrowserTab) {
+  saved = json.decode<Progress>(tab.stored(:local, "progress") else "\{}")
+  for day in [yesterday, today] {
+    for stage in Stage.all { expect saved.record(day, stage) == @record(day, stage) }
+  }
+}
+
+test "two tabs keep each dune's drops, best score and stars, whatever is done in either" {
+  set_time_limit(240s)
+  var rng = random.new(1), diary = Diary {}
+  var seats = [Seat { tab: open_tab("/") }, Seat { tab: open_tab("/") }]
+  for _ in 0..150 {
+    diary.take_step(edit seats[rng.below(2)], steps[rng.below(steps.size)], edit rng)
+    wait(10ms)
+    diary.check_save(seats[0].tab)
+    for seat in seats { diary.check_screen(seat) }
+  }
+
+  // The walk got far enough to matter.
+  expect diary.records.count((_, record) => record.stars.size == 3) >= 2
+  expect diary.records.any((dune, record) => dune.0 == yesterday and record.best > 0)
+}
