@@ -32,7 +32,12 @@ pub fn Dune.new(take stacks: Stacks) -> Dune {
   Dune { stacks, scored: [], lost: [], dealt }
 }
 
-pub fn Dune.tile_count(self) -> Int { @stacks.sum(stack => stack.size) }
+pub fn Dune.tile_count(self) -> Int {
+  // These are the ledger's four figures.
+  claim result + @scored.size + @lost.size == @dealt.size
+
+  @stacks.sum(stack => stack.size)
+}
 
 pub fn Dune.top(self, cell: Cell) -> Tile? {
   // It's the tile that was added last, and that would leave first.
