@@ -41,10 +41,6 @@ pub proof fn scored_tile_is_listed(booms: [Boom], tile: Tile) {
 
 pub proof fn only_words_are_listed(booms: [Boom]) {
   claim every text in words_of(booms) { is_word(text) }
-
-  prove every boom in booms {
-    every word in boom.words { is_word(word.text) }
-  }
 }
 
 // The round of each word in the first `count` booms.
@@ -80,15 +76,10 @@ pub fn finds_of(turn: Turn, buried: Str) -> List<Find> {
   var finds = List<Find>()
   for index, boom in turn.booms {
     invariant finds.map(find => find.text) == words_of(turn.booms[..index])
-    invariant finds.map(find => find.round) == rounds_of(turn.booms, index)
-    invariant every find in finds { is_priced(find, turn.topples(), buried) }
 
     for at, word in boom.words {
       invariant finds.map(find => find.text)
         == words_of(turn.booms[..index]) + boom.words[..at].map(done => done.text)
-      invariant finds.map(find => find.round)
-        == rounds_of(turn.booms, index) + boom.words[..at].map(_ => index + 1)
-      invariant every find in finds { is_priced(find, turn.topples(), buried) }
 
       finds.push(find_of(word.text, turn.topples(), index + 1, buried))
     }

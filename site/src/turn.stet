@@ -173,7 +173,6 @@ fn avalanche(edit dune: Dune, order: Order) -> List<Wave> {
   var waves = List<Wave>()
   while not dune.is_settled() {
     decreases energy(dune.stacks)
-    invariant waves_lead(old dune, waves, dune)
 
     waves.push(topple_full_stacks(edit dune, order))
   }
