@@ -34,6 +34,8 @@ pub type Deal {
 }
   // One game can reach all three goals.
   claim reaches_goals(Game.replay(@puzzle, @trail), @par)
+  // No letter begins in a word or off the edge.
+  claim @puzzle.start.scored.is_empty() and @puzzle.start.lost.is_empty()
 
 fn reaches_goals(game: Game, par: Int) -> Bool {
   Goal.all.all(goal => goal.is_met(game.finds, par))

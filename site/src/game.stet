@@ -5,8 +5,8 @@ import ./reading { words_on }
 import ./scoring {
   Find, are_credits, finds_of, only_words_are_listed, scored_tile_is_listed, total_of, words_of,
 }
-import ./words { is_word }
 import ./turn { Boom, Turn, play, tiles_scored_by }
+import ./words { is_word }
 
 pub type Puzzle {
   pub readonly start: Dune,

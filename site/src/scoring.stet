@@ -1,6 +1,6 @@
 // What a drop's words are worth.
-import ./turn { Boom, Turn, scored_tile_is_in_a_word, tiles_scored_by }
 import ./dune { Tile }
+import ./turn { Boom, Turn, scored_tile_is_in_a_word, tiles_scored_by }
 import ./words { is_word }
 
 pub const buried_bonus = 100
