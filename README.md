@@ -9,6 +9,10 @@ A daily puzzle for people who enjoy chain reactions. Drop letters onto stacks of
 
 It's written in Stet, whose web pages are experimental. It has only been tried in Chromium.
 
+## An open question
+
+Should the page say that plain tiles count for the buried word? Its goal reads "Line up the gems", and its clue says "A gem has blown away" even when the word can still be made. On Dusk of May 29, 2027, it says that two drops along the fox's own trail.
+
 ## How to play
 
 Each day has three dunes, Dawn, Noon and Dusk, and you get five letters for each. Point at a stack to see the *mirage*, a preview of the whole drop, and click to make it. On a touch screen, tap once to preview and again to drop. With a keyboard, Tab to the dune and use the arrows and Enter.
@@ -26,24 +30,30 @@ A dune has three stars: one for booming its buried word, one for booming five wo
 
 ## What's proved
 
-These hold for every dune and every drop. The proofs say nothing about a call that panics.
+These hold for every dune and every drop. The proofs are about the rules, and not about what the page draws. They say nothing about a call that panics or never returns.
 
-- **The totals add up.** Every letter that the dune began with, or that was dropped on it, is in just one place: on the dune, among the scored letters or off the edge. A boom scores just the letters of its words. (dune.stet, turn.stet, game.stet)
-- **Words are judged only after the avalanche ends.** A line blows away only when no stack is full. Each word that booms is spelled by top letters and is the longest in its line, and no word is left showing afterward. Looking a word up in the list is only tested. (reading.stet, turn.stet)
-- **The preview of a drop matches its real result:** the same avalanche, dune, words and points. That's so because a drop is made by applying its preview. That the page draws the preview rightly is only tested. (game.stet)
-- **A topple follows the marked order,** and changes no stacks but its own and its neighbors'. (dune.stet)
+- **The totals add up.** Every letter that the dune began with, or that was dropped on it, is in just one place: on the dune, among the scored letters or off the edge. (dune.stet, game.stet)
+- **Every scored letter is in a scored word.** The scored letters are just the tiles of the words that the player is credited with, echoes included. (turn.stet, game.stet)
+- **Each word that booms is credited once,** with the round and the points that the rules give it. The buried word is known by its spelling alone. Adding the points up to a score, and awarding the stars, are only tested. (scoring.stet, game.stet)
+- **A drop's story is complete.** The tile lands, each wave and each boom begins where the last ended, and the last ends with the dune that's left. A boom takes the top letters of its words' lines, and no others. The acts that the page plays out join up in the same way. (turn.stet, acts.stet)
+- **An avalanche follows the puzzle's marked order.** In each wave just the full stacks topple, in reading order. Each sends its top four letters out in the marked order, and changes no stacks but its own and its neighbors'. That the page shows that order is only tested. (grid.stet, dune.stet, turn.stet, game.stet)
+- **Words are judged only after the avalanche ends.** A line blows away only when no stack is full. Each word that booms is spelled by top letters, is in the list, and is the longest in its line, or the first of two that are as long. No word is left showing afterward. Reading the list from words.txt is only tested. (words.stet, reading.stet, turn.stet)
+- **The preview of a drop matches its real result:** the same avalanche, dune, words and points. That's so because a drop is made by applying its preview. The page then shows the game that it replays from the saved drops, and that has the same dune, words and points too. That the page saves the drop that it previewed, and draws the preview rightly, is only tested. (game.stet)
 - **Every avalanche ends,** and so does every chain of echoes. (energy.stet, turn.stet)
-- **Updating a dune's record never lowers its best score or takes away its stars.** Finding that record, and storing it, are only tested. (progress.stet)
-- **A hint leads along the fox's trail, or back to it.** (hints.stet)
+- **Updating a dune's record never lowers its best score or takes away its stars,** and changing one record leaves the others alone. That each dune has a record of its own, and that the page updates and stores the right one, are only tested. (progress.stet)
+- **A hint leads along the fox's trail, or back to it,** and undoes only the drops since the player left it. (hints.stet)
 
-That the fox's trail earns all three stars is checked on every deal, and the dealer tries again until it does.
+## What's checked as it runs
+
+The dealer checks on every deal that the fox's trail earns all three stars, and tries again until it does.
 
 ## What's only tested
 
-- Which stacks topple when, and the scores. Generated games are compared with a plain, separate version of the rules, in model.tests.
-- That the dealer finds a dune at all, for the first hundred days and for random dates.
-- The animation: that each letter ends up where the rules put it.
-- The page: its figures and lists, some of the canvas's pixels, the mouse, touch and keys, interrupted avalanches, two tabs at once, damaged saves, midnight and small screens.
+- The score and the stars. Generated games and real dunes are compared after each drop with a plain, separate version of the rules, in model.tests. It covers the waves, where each letter goes, each word with its points, and the bonus.
+- That the dealer finds a dune at all, for all of 2027 and for random dates. That it has five gems, and that its clue names the right line and number of drops, for the first hundred days and for random dates.
+- That past dunes stay as they were (see The code).
+- The animation: that each letter ends up where the rules put it, and that no word is listed early.
+- The page: its figures and lists, some of the canvas's pixels, the mouse, touch and keys, interrupted avalanches, damaged saves, midnight and small screens. In sitting.tests, two tabs take turns at playing, and are compared with a plain record of what was played.
 
 Nobody has listened to the sound, or tried the page with a screen reader. The word list has about 6,300 words and was written by hand, so it lacks some real ones.
 
@@ -59,6 +69,6 @@ It's all in site/src.
 | The canvas | acts, motion and scene work out what to show, on layout's measures. paint, stones, marks and brush draw it |
 | The views | app, masthead, board, hand, mirage, controls, stars, tally, finish, help, desert, with wording for their sentences |
 
-A saved game is a list of drops, so a change to the dealer, the rules or the word list changes people's past days too. So deal.tests pins every dune of 2027 and a few later days', each with a game played on it, and words.tests pins the word list.
+A saved game is a list of drops, so a change to the dealer, the rules or the word list changes people's past days too. So deal.tests pins every dune of 2027 and a few later days', each with a game played on it, and words.tests pins the word list. Once people have played, make such a change apply only to days that haven't come yet.
 
 The page uses Stet's look, icons, tabs, dialog, toasts and shortcuts. It leaves extra/undo, since Undo only has to shorten the saved list of drops, and widgets/list_keys, which moves along a list and not over a grid. It leaves widgets/tooltips too, since the mirage has a panel of its own that a finger can use.
