@@ -102,6 +102,22 @@ test "a saved game that's damaged is started afresh, and one that's too long is 
   expect tab.texts(css(".hand .tile")) == ["I"]
 }
 
+test "one damaged record doesn't take the other dunes' stars and games with it" {
+  damaged = `{"records":{"2027-02-28 dusk":{"drops":[99]},"2027-03-01 dawn":{"drops":[23],"best":186,"stars":["buried"]}}}`
+  tab = open_blank_tab()
+  tab.store(:local, "progress", damaged)
+  tab.visit("/")
+  expect score(tab) == "186, Best 186" and stars_on_tabs(tab) == [1, 0, 0]
+
+  // They outlast the next save too, and the text that couldn't all be read is set aside.
+  open_dune(tab, "noon")
+  tab.click(cell("C3"))
+  tab.reload()
+  open_dune(tab, "dawn")
+  expect score(tab) == "186, Best 186" and stars_on_tabs(tab)[0] == 1
+  expect tab.stored(:local, "progress.replaced") == damaged
+}
+
 test "the game goes on when nothing can be saved" {
   tab = open_tab("/")
   tab.set_storage_full(true)
