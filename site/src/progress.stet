@@ -31,6 +31,8 @@ pub fn Record.update(edit self, drops: [Cell], score: u32, met: [Goal]) {
 
 pub data Progress is Json { records: Map<Text, Record> = Map() }
 
+pub fn read_progress(text: Str) -> Progress? { json.try_decode<Progress>(text) }
+
 fn key_of(day: Date, stage: Stage) -> Text { "{day} {stage.name}" }
 
 pub fn Progress.record(self, day: Date, stage: Stage) -> Record {
