@@ -31,7 +31,21 @@ pub fn Record.update(edit self, drops: [Cell], score: u32, met: [Goal]) {
 
 pub data Progress is Json { records: Map<Text, Record> = Map() }
 
-pub fn read_progress(text: Str) -> Progress? { json.try_decode<Progress>(text) }
+// A record that can't be read is left out, so that it doesn't take the others with it.
+pub fn read_progress(text: Str) -> Progress? {
+  json.try_decode<Progress>(text) else sound_records(try json.try_decode<RawProgress>(text))
+}
+
+data RawProgress is Json { records: Map<Text, json.RawJson> }
+
+fn sound_records(raw: RawProgress) -> Progress {
+  var progress = Progress {}
+  for key, record in raw.records {
+    progress.records[key] = json.try_decode<Record>(record.text()) else continue
+  }
+
+  progress
+}
 
 fn key_of(day: Date, stage: Stage) -> Text { "{day} {stage.name}" }
 
