@@ -1,0 +1,19 @@
+import clock { FakeClock }
+import test_tabs { css, open_tab }
+import time
+import ./player { cell, open_dune }
+
+fn may_29() -> FakeClock {
+  FakeClock { ms: (time.parse("2027-05-29T09:00:00Z") else never).ms() }
+}
+
+test "nobody on the fox's trail is led to give up" with test_tabs, Clock = may_29() {
+  set_time_limit(120s)
+  tab = open_tab("/")
+  open_dune(tab, "dusk")
+  for name in ["A2", "D3"] { tab.double_click(cell(name)) }
+  expect tab.texts(css(".goals .buried"))
+    == ["Boom the buried word S T O R M A gem is gone. A plain tile will do."]
+  tab.double_click(cell("E1"))
+  expect tab.texts(css(".clue")) == ["Uncovered!"]
+}
