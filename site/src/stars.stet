@@ -1,5 +1,6 @@
 // The score, and the three goals.
 import icons { Icon }
+import ./clue { clue_for }
 import ./goals { Goal, words_wanted }
 import ./progress { Record }
 import ./scoring { total_of }
@@ -41,19 +42,17 @@ view BuriedWord() {
     <span class="gems" role="img" aria-label={@word}>
       for at in 0..@word.size { <span class="tile gem">{@word[at..at + 1]}</span> }
     </span>
-    <small class="clue">{clue()}</small>
+    <small class="clue">{clue_text()}</small>
   </span>
 }
 
-fn clue() -> Text {
-  dune = session.shown_dune
-  if session.shown_finds.any(find => find.is_buried) { return "Uncovered!" }
-  if dune.lost.any(tile => tile.is_gem) or dune.scored.any(tile => tile.is_gem) {
-    return "A gem has blown away."
-  }
-
+fn clue_text() -> Text {
   opening = if session.stage.depth == 1 { "drop" } else { "{session.stage.depth} drops" }
-  "Your first {opening} can do it, in {describe_line(session.dealt.site)}."
+  match clue_for(session.shown_dune, session.shown_finds) {
+    :has_all_gems => "Your first {opening} can do it, in {describe_line(session.dealt.site)}."
+    :out_of_reach => "A gem has blown away."
+    :uncovered => "Uncovered!"
+  }
 }
 
 view Star(is_earned: Bool) {
