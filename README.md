@@ -9,15 +9,11 @@ A daily puzzle for people who enjoy chain reactions. Drop letters onto stacks of
 
 It's written in Stet, whose web pages are experimental. It has only been tried in Chromium.
 
-## An open question
-
-Should the page say that plain tiles count for the buried word? Its goal reads "Line up the gems", and its clue says "A gem has blown away" even when the word can still be made. On Dusk of May 29, 2027, it says that two drops along the fox's own trail.
-
 ## How to play
 
 Each day has three dunes, Dawn, Noon and Dusk, and you get five letters for each. Point at a stack to see the *mirage*, a preview of the whole drop, and click to make it. On a touch screen, tap once to preview and again to drop. With a keyboard, Tab to the dune and use the arrows and Enter.
 
-A dune has three stars: one for booming its buried word, one for booming five words, and one for matching the fox's score. Five turquoise gems carry the buried word's letters, but the word counts whichever tiles spell it. Undo and Reset are free, and Hint follows the fox's tracks. Earlier days stay open, and progress is kept in your browser.
+A dune has three stars: one for booming its buried word, one for booming five words, and one for matching the fox's score. Five turquoise gems carry the buried word's letters, but the word counts whichever tiles spell it. Once a gem is gone, the clue says whether a plain tile with its letter is left. Undo and Reset are free, and Hint follows the fox's tracks. Earlier days stay open, and progress is kept in your browser.
 
 ## The rules
 
@@ -64,7 +60,7 @@ It's all in site/src.
 | Part | Files |
 |-|-|
 | The rules, with no vars or views | grid, dune, words, reading, turn, energy, scoring, game, goals |
-| The daily puzzle | day, deal, hints, progress, report |
+| The daily puzzle | day, deal, clue, hints, progress, report |
 | The state | session, playback, calendar, sound |
 | The canvas | acts, motion and scene work out what to show, on layout's measures. paint, stones, marks and brush draw it |
 | The views | app, masthead, board, hand, mirage, controls, stars, tally, finish, help, desert, with wording for their sentences |

@@ -13,7 +13,12 @@ import ./playback
 import ./progress { Progress, read_progress }
 
 // If another tab plays on, what's being played out here no longer leads to the saved game.
-live saved = storage.slot("progress", Progress {}, from_text: read_progress, on.outside_change: playback.skip())
+live saved = storage.slot(
+  "progress",
+  Progress {},
+  from_text: read_progress,
+  on.outside_change: playback.skip(),
+)
 
 pub var day = calendar.today
 pub var stage = @saved.value.latest_stage(@day)

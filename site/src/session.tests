@@ -13,7 +13,7 @@ test "the goals are stated, and each earns its own star, but not before it's bee
   set_time_limit(120s)
   tab = open_tab("/")
   expect tab.texts(css(".goals li")) == [
-    "Line up the gems R U I N S Your first drop can do it, in row 4.",
+    "Boom the buried word R U I N S Your first drop can do it, in row 4.",
     "Boom 5 words (0 so far)",
     "Match the fox's 339",
   ]
@@ -31,9 +31,9 @@ test "the goals are stated, and each earns its own star, but not before it's bee
 test "the clue says when a gem is gone, and when the word is out" {
   tab = open_tab("/")
 
-  // This makes NOT in row 4, which takes the N that RUINS needs.
+  // This makes NOT in row 4, which takes the gem N. There's a plain one in B2.
   drop_on(tab, "E4")
-  expect tab.texts(css(".clue")) == ["A gem has blown away."]
+  expect tab.texts(css(".clue")) == ["A gem is gone. A plain tile will do."]
   tab.click("Undo")
   drop_on(tab, "D5")
   expect tab.texts(css(".clue")) == ["Uncovered!"]

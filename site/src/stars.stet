@@ -38,7 +38,7 @@ view BuriedWord() {
   live word = session.dealt.puzzle.buried
 
   <span class="buried">
-    "Line up the gems"
+    "Boom the buried word"
     <span class="gems" role="img" aria-label={@word}>
       for at in 0..@word.size { <span class="tile gem">{@word[at..at + 1]}</span> }
     </span>
@@ -48,9 +48,10 @@ view BuriedWord() {
 
 fn clue_text() -> Text {
   opening = if session.stage.depth == 1 { "drop" } else { "{session.stage.depth} drops" }
-  match clue_for(session.shown_dune, session.shown_finds) {
+  match clue_for(session.dealt.puzzle, session.shown_dune, session.shown_finds) {
     :has_all_gems => "Your first {opening} can do it, in {describe_line(session.dealt.site)}."
-    :out_of_reach => "A gem has blown away."
+    :needs_plain_tile => "A gem is gone. A plain tile will do."
+    :out_of_reach => "A gem is gone, and there's no spare."
     :uncovered => "Uncovered!"
   }
 }

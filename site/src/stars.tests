@@ -17,3 +17,13 @@ test "nobody on the fox's trail is led to give up" with test_tabs, Clock = may_2
   tab.double_click(cell("E1"))
   expect tab.texts(css(".clue")) == ["Uncovered!"]
 }
+
+test "the clue says when a letter of the word has run out" with test_tabs {
+  set_time_limit(120s)
+  tab = open_tab("/")
+  open_dune(tab, "dusk")
+
+  // BLAZE has the dune's only Z.
+  for name in ["A2", "A3", "B3", "D3", "E5"] { tab.double_click(cell(name)) }
+  expect tab.texts(css(".clue")) == ["A gem is gone, and there's no spare."]
+}
