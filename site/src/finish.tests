@@ -34,6 +34,16 @@ test "a poor game is told what it missed, and can be tried again" {
   expect card(tab).is_empty() and stack_at(tab, "A2") == "A2: O on T"
 }
 
+test "a click that comes too late to skip the last drop doesn't throw the game away" {
+  tab = resume(`"2027-03-01 dawn":{"drops":[5,10,11,13]}`)
+
+  // Try again is about to appear over B4.
+  drop_on(tab, "B4")
+  tab.pointer_down()
+  tab.pointer_up()
+  expect card(tab).first() == "Dawn is over"
+}
+
 test "the copied result has each dune's best, and owns up to hints" {
   tab = resume(
     `"2027-03-01 dawn":{"best":186,"stars":["buried"]},"2027-03-01 dusk":{"drops":[10,16,16,3]}`
