@@ -1,4 +1,5 @@
 import test_tabs { BrowserTab, css, open_blank_tab }
+import ./grid { name_of }
 import ./player { cell, drop_on, stack_at }
 
 with test_tabs
@@ -42,6 +43,25 @@ test "a click that comes too late to skip the last drop doesn't throw the game a
   tab.pointer_down()
   tab.pointer_up()
   expect card(tab).first() == "Dawn is over"
+}
+
+test "wherever the last letter lands, a click that's meant for the dune doesn't press the card" {
+  set_time_limit(240s)
+  tab = resume(`"2027-03-01 dawn":{"drops":[5,10,11,13]}`)
+  for (width, height) in [(1280, 800), (390, 800)] {
+    tab.resize(width, height)
+    for at in 0..25 {
+      // The first click drops, the second skips, and the third is one too many.
+      tab.hover(cell(name_of(at)))
+      for _ in 0..3 {
+        tab.pointer_down()
+        tab.pointer_up()
+      }
+
+      expect card(tab).first() == "Dawn is over" and tab.copied() is none
+      tab.press("u")
+    }
+  }
 }
 
 test "the copied result has each dune's best, and owns up to hints" {
