@@ -1,4 +1,4 @@
-import test_tabs { css, open_tab }
+import test_tabs { css, open_tab, wait }
 import ./player { cell, drop_on, open_dune, stars_on_tabs }
 
 with test_tabs
@@ -22,6 +22,7 @@ test "someone who finds the whole trail unaided isn't marked as having had a hin
   tab = open_tab("/")
   for name in ["D5", "C3", "A1", "D5", "B2"] { tab.double_click(cell(name)) }
   tab.press("h")
+  wait(600ms)
   tab.click("Copy result")
   expect tab.copied() == "The Booming Dune No. 60\n★★★ Dawn 339\n☆☆☆ Noon 0\n☆☆☆ Dusk 0"
 }

@@ -18,6 +18,8 @@
   text-align: center;
 }
 
+.arriving .finish { pointer-events: none; }
+
 .earned-here { font-size: 2.2rem; line-height: 1; }
 strong { font: 700 2rem/1.2 var(--font-heading); font-variant-numeric: lining-nums; }
 

@@ -9,7 +9,15 @@ import ./stars { StarRow }
 pub view Finish() {
   live days = streak(session.shown_progress, session.day)
 
-  <div class="veil">
+  // The card comes up under the pointer. Until it has faded in, a click was meant for the dune.
+  var is_arriving = true
+
+  task arrive {
+    await sleep(500ms)
+    @is_arriving = false
+  }
+
+  <div class="veil" class.arriving={@is_arriving}>
     <section class="panel finish" aria-label="Result">
       <h2>"{session.stage.title} is over"</h2>
       <div class="earned-here"><StarRow record={session.shown_record}/></div>

@@ -1,4 +1,4 @@
-import test_tabs { BrowserTab, css, open_blank_tab }
+import test_tabs { BrowserTab, css, open_blank_tab, wait }
 import ./grid { name_of }
 import ./player { cell, drop_on, stack_at }
 
@@ -21,6 +21,7 @@ test "the card comes after the last drop has played out, and leads on to the nex
   expect card(tab)
     == ["Dawn is over", "339 points", "You matched the fox.", "That's 2 days in a row with a star."]
   expect tab.name_of(css(".finish .stars")) == "3 stars"
+  wait(600ms)
   tab.click("On to Noon")
   expect card(tab).is_empty()
     and tab.is_visible("Match the fox's 304")
@@ -31,6 +32,7 @@ test "a poor game is told what it missed, and can be tried again" {
   tab = resume(`"2027-03-01 dawn":{"drops":[5,10,11,13,24]}`)
   expect card(tab)
     == ["Dawn is over", "0 points", "The fox scored 339 more.", "RUINS stayed buried this time."]
+  wait(600ms)
   tab.click("Try again")
   expect card(tab).is_empty() and stack_at(tab, "A2") == "A2: O on T"
 }
@@ -71,6 +73,7 @@ test "the copied result has each dune's best, and owns up to hints" {
   tab.click("Hint")
   drop_on(tab, "C4")
   expect tab.is_visible("The wind brings three new dunes at midnight.")
+  wait(600ms)
   tab.click("Copy result")
   expect tab.copied()
     == "The Booming Dune No. 60\n★☆☆ Dawn 186\n☆☆☆ Noon 0\n★★★ Dusk 347 (with hints)"
