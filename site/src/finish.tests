@@ -37,6 +37,16 @@ test "a poor game is told what it missed, and can be tried again" {
   expect card(tab).is_empty() and stack_at(tab, "A2") == "A2: O on T"
 }
 
+test "after Try again, Enter and the arrows go on from the stack that has the focus" {
+  tab = resume(`"2027-03-01 dawn":{"drops":[23,12,0,23]}`)
+  tab.focus(cell("B1"))
+  for key in ["down", "enter", "enter"] { tab.press(key) }
+  tab.press_in("Try again", "enter")
+  expect tab.is_focused(cell("C3")) and tab.texts(css(".mirage h2")) == ["Mirage: T on C3"]
+  tab.press("right")
+  expect tab.is_focused(cell("D3"))
+}
+
 test "a click that comes too late to skip the last drop doesn't throw the game away" {
   tab = resume(`"2027-03-01 dawn":{"drops":[5,10,11,13]}`)
 
