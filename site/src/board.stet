@@ -2,7 +2,7 @@
 import browser
 import icons { Icon }
 import ./finish { Finish }
-import ./grid { Cell, Direction, cell_count, neighbor }
+import ./grid { Cell, Direction, cell_count, middle, neighbor }
 import ./layout { canvas_size, margin }
 import ./motion { scene_of }
 import ./paint { paint, sharpness }
@@ -45,7 +45,7 @@ pub view Board() {
 
 view Cells() {
   // Tab stops at this one cell, and the arrow keys reach the rest.
-  var tab_stop: Cell = cell_count / 2
+  var tab_stop: Cell = middle
 
   fn step(cell: Cell, direction: Direction) {
     from = session.aim?.cell else cell

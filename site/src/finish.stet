@@ -2,6 +2,7 @@
 import icons { Icon }
 import widgets/toasts
 import ./calendar
+import ./grid { middle }
 import ./report { share_text, streak }
 import ./session
 import ./stars { StarRow }
@@ -45,8 +46,12 @@ fn verdict(score: Int, par: Int) -> Text {
 }
 
 view Onward() {
-  // The button that was pressed is about to go, so the focus goes back to the dune.
-  fn return_to_dune() { Window.focus("cell-12") }
+  // The button that was pressed is about to go, so the focus goes back to the dune. For someone
+  // who pressed it with a key, which counts no clicks, the aim goes with the focus.
+  fn return_to_dune(event: PointerEvent) {
+    Window.focus("cell-{middle}")
+    if event.click_count == 0 { session.aim_at(middle) } else { session.stop_aiming() }
+  }
 
   <div class="onward">
     if session.stage.next() is some(next) {
@@ -54,7 +59,7 @@ view Onward() {
         class="primary"
         on.click={
           session.open_stage(next)
-          return_to_dune()
+          return_to_dune(event)
         }
       >
         "On to {next.title}"<Icon name={icons.arrow_right}/>
@@ -65,7 +70,7 @@ view Onward() {
     <button
       on.click={
         session.start_over()
-        return_to_dune()
+        return_to_dune(event)
       }
     >
       "Try again"

@@ -35,6 +35,7 @@ test "a poor game is told what it missed, and can be tried again" {
   wait(600ms)
   tab.click("Try again")
   expect card(tab).is_empty() and stack_at(tab, "A2") == "A2: O on T"
+  expect tab.texts(css(".mirage h2")) == ["Mirage"]
 }
 
 test "after Try again, Enter and the arrows go on from the stack that has the focus" {

@@ -5,6 +5,8 @@ pub const cell_count = side * side
 
 pub type Cell = Int where 0 <= it < cell_count
 
+pub const middle: Cell = cell_count / 2
+
 pub table Direction | rows: Int | columns: Int | arrow: Str {
   north             | -1        | 0            | "↑"
   east              | 0         | 1            | "→"
