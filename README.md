@@ -9,6 +9,13 @@ A daily puzzle for people who enjoy chain reactions. Drop letters onto stacks of
 
 It's written in Stet, whose web pages are experimental. It has only been tried in Chromium.
 
+## Open questions
+
+- **Should the word list gain the everyday words that it lacks,** such as FAR and AYE? They don't boom. A new list would have to start on a future date, or it would change past dunes and saved games.
+- **Should Reset be undoable?** Reset, Try again and the R key throw the drops away at once. The stars and the best score stay, but not the drops that earned them.
+- **Should a hint count once all three stars are won?** Someone who wins them unaided, and then looks at the fox's trail, has "(with hints)" in their copied result for good.
+- **Should days that are played late count toward a streak?** They do, so a broken streak can be mended afterward.
+
 ## How to play
 
 Each day has three dunes, Dawn, Noon and Dusk, and you get five letters for each. Point at a stack to see the *mirage*, a preview of the whole drop, and click to make it. On a touch screen, tap once to preview and again to drop. With a keyboard, Tab to the dune and use the arrows and Enter.
@@ -22,7 +29,8 @@ A dune has three stars: one for booming its buried word, one for booming five wo
 - When nothing is left to topple, each row and column is read, rightward or downward, for a word of three to five letters from site/src/words.txt. A line gives only its longest word, or the first of two that are as long.
 - A line with a word booms, and **all** of its top letters blow away. The word's letters are scored, and the others go off the edge. A letter in two crossing words counts for both, but leaves once. If that uncovers another word, it booms as an echo.
 - A word scores 10, 30 or 60 by its length, plus 1 for each topple in that drop. The first echo counts double, the next triple, and so on. The buried word adds 100 each time that it booms, whether it's spelled with gems or plain tiles, and an echo doesn't multiply that.
-- The day changes at your own midnight, and a game that's open stays open.
+- The day changes at your own midnight, and a game that's open stays open. If the clock is set back by two days or more, the day's arrows stop working until a reload.
+- If one dune's saved record is damaged, only that dune starts afresh. If the save can't be read at all, they all do. The page says nothing of it, but keeps the old text in storage, as "progress.replaced" or "progress.unread". A browser that's killed can lose its last minute of play.
 
 ## What's proved
 
@@ -47,6 +55,8 @@ The dealer checks on every deal that the fox's trail earns all three stars, and 
 
 - The score and the stars. Generated games and real dunes are compared after each drop with a plain, separate version of the rules, in model.tests. It covers the waves, where each letter goes, each word with its points, and the bonus.
 - That the dealer finds a dune at all, for all of 2027 and for random dates. That it has five gems, and that its clue names the right line and number of drops, for the first hundred days and for random dates.
+- That the clue calls the buried word lost just when one of its letters has run out.
+- That every sound record is read back from a damaged save.
 - That past dunes stay as they were (see The code).
 - The animation: that each letter ends up where the rules put it, and that no word is listed early.
 - The page: its figures and lists, some of the canvas's pixels, the mouse, touch and keys, interrupted avalanches, damaged saves, midnight and small screens. In sitting.tests, two tabs take turns at playing, and are compared with a plain record of what was played.
