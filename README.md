@@ -9,13 +9,6 @@ A daily puzzle for people who enjoy chain reactions. Drop letters onto stacks of
 
 It's written in Stet, whose web pages are experimental. It has only been tried in Chromium.
 
-## Open questions
-
-- **Should the word list gain the everyday words that it lacks,** such as FAR and AYE? They don't boom. A new list would have to start on a future date, or it would change past dunes and saved games.
-- **Should Reset be undoable?** Reset, Try again and the R key throw the drops away at once. The stars and the best score stay, but not the drops that earned them.
-- **Should a hint count once all three stars are won?** Someone who wins them unaided, and then looks at the fox's trail, has "(with hints)" in their copied result for good.
-- **Should days that are played late count toward a streak?** They do, so a broken streak can be mended afterward.
-
 ## How to play
 
 Each day has three dunes, Dawn, Noon and Dusk, and you get five letters for each. Point at a stack to see the *mirage*, a preview of the whole drop, and click to make it. On a touch screen, tap once to preview and again to drop. With a keyboard, Tab to the dune and use the arrows and Enter.
@@ -26,9 +19,14 @@ A dune has three stars: one for booming its buried word, one for booming five wo
 
 - The dune is five cells by five. Only the top letter of a stack counts, and the next letter can go on any cell.
 - A stack of four topples. Its letters leave from the top down, one to each neighbor, in the order that's shown beside the dune. A letter with no neighbor to go to falls off the edge. Stacks that fill at the same time topple in reading order.
-- When nothing is left to topple, each row and column is read, rightward or downward, for a word of three to five letters from site/src/words.txt. A line gives only its longest word, or the first of two that are as long.
+- When nothing is left to topple, each row and column is read, rightward or downward, for a word of three to five letters from the dune's list. A line gives only its longest word, or the first of two that are as long.
+- The list is site/src/words.txt. Dunes from April 1, 2027 are dealt and played with ten more words: AYE, BETA, FAR, GAB, GAY, GOO, LEE, NUB, SPAM and SYNC. The dune's own date decides, and never the day on which it's played.
 - A line with a word booms, and **all** of its top letters blow away. The word's letters are scored, and the others go off the edge. A letter in two crossing words counts for both, but leaves once. If that uncovers another word, it booms as an echo.
 - A word scores 10, 30 or 60 by its length, plus 1 for each topple in that drop. The first echo counts double, the next triple, and so on. The buried word adds 100 each time that it booms, whether it's spelled with gems or plain tiles, and an echo doesn't multiply that.
+- Two separate clicks on a stack drop two letters. A click while a drop is still playing out only skips to its end.
+- Undo takes back one drop. After Reset, Try again or R, it brings back the whole game at once. That offer lasts until you make a drop, open another dune or day, or reload, or until another tab plays on this dune. A second Reset or a hint doesn't end it. With nothing to take back, Undo is disabled.
+- A hint adds "(with hints)" to the dune's line in the copied result, unless the dune already has all three stars. A mark that's there stays.
+- A streak is a run of days that each have a star. Days that are played late count, so a broken streak can be mended.
 - The day changes at your own midnight, and a game that's open stays open. If the clock is set back by two days or more, the day's arrows stop working until a reload.
 - If one dune's saved record is damaged, only that dune starts afresh. If the save can't be read at all, they all do. The page says nothing of it, but keeps the old text in storage, as "progress.replaced" or "progress.unread". A browser that's killed can lose its last minute of play.
 
