@@ -1,6 +1,12 @@
 // What a phone has in view. A tap scrolls to its cell if it has to, and these would notice that.
 import test_tabs { BoundingBox, BrowserTab, css, open_blank_tab }
-import ./player { cell }
+import time { Date }
+import ./day { Stage }
+import ./deal { deal }
+import ./game { Game }
+import ./grid { Cell, name_of }
+import ./player { cell, open_dune }
+import ./scoring { Find }
 
 with test_tabs
 
@@ -75,4 +81,74 @@ test "on the smallest phone, the result card leaves the mirage clear" {
     records: `"2027-03-01 dawn":{"drops":[5,10,11,13,24],"stars":["par"]},"2027-02-28 dusk":{"stars":["par"]}`,
   )
   expect not tab.bounding_box(css(".finish")).overlaps(tab.bounding_box(css(".mirage")))
+}
+
+// The mirage lists just these words, though a list of more than six may end in a count.
+fn check_words(tab: BrowserTab, finds: [Find]) {
+  listed = tab.texts(css(".mirage li b"))
+  rest = finds.size - listed.size
+  expect listed == finds[..listed.size].map(find => copy find.text)
+  expect tab.texts(css(".mirage li"))[listed.size..].join("")
+    == if rest > 0 { "and {rest} more" } else { "" }
+  expect rest == 0 or (finds.size > 6 and listed.size >= 5)
+}
+
+// Previews each stack of the row before each drop. A hint is up, since that takes room too.
+fn play_by_touch(screen: Screen, days_ago: Int, stage: Stage, drops: [Cell]) {
+  tab = open_phone(screen)
+  for _ in 0..days_ago { tab.tap("Previous day") }
+  open_dune(tab, stage.name)
+  day = Date { year: 2027, month: 3, day: 1 }.plus_days(-days_ago) else never
+  var game = Game(deal(day, stage).puzzle)
+  place = tab.bounding_box(css(".cells"))
+  for chosen in drops {
+    tab.tap("Hint")
+    for step in 1..=5 {
+      aimed = chosen / 5 * 5 + (chosen + step) % 5
+      tab.tap(cell(name_of(aimed)))
+      expect out_of_view(tab, screen, needed_for_a_drop + [".hint", ".goals"]) == []
+      expect tab.bounding_box(css(".cells")) == place
+      check_words(tab, (game.preview(aimed) else never).finds)
+    }
+
+    for _ in 0..2 { tab.tap(cell(name_of(chosen))) }
+    _ = game.drop(chosen)
+    expect tab.texts(css(".score strong")) == ["{game.score()}"]
+  }
+}
+
+test "all through a game by touch, what's needed stays in view and the dune stays put" {
+  set_time_limit(240s)
+  screen = each(upright, sideways)
+
+  // The third drops here boom twelve words, and six wide ones.
+  play_by_touch(screen, 16, :noon, [16, 19, 5, 12, 0])
+  play_by_touch(screen, 4, :noon, [11, 12, 11, 24, 3])
+
+  // This one keeps its gems, and so its longest clue.
+  play_by_touch(screen, 0, :dawn, [5, 10, 11, 13, 24])
+}
+
+test "the welcome line and the wordiest result card keep clear of their neighbors, at any size" {
+  set_time_limit(120s)
+  stage = each("dawn", "dusk")
+  overlay = each(".welcome", ".finish")
+  drops = if overlay == ".finish" { "5,10,11,13,24" } else { "" }
+  tab = open_phone(
+    tiny,
+    records: "\"2027-03-01 {stage}\":\{\"drops\":[{drops}],\"stars\":[\"par\"]},"
+      + `"2027-02-28 dusk":{"stars":["par"]}`,
+  )
+  sizes = [
+    (320, 568), (360, 640), (390, 664), (390, 800), (568, 320), (667, 375), (844, 390), (768, 1024),
+    (900, 500), (1280, 720),
+  ]
+  for (width, height) in sizes {
+    tab.resize(width, height)
+    box = tab.bounding_box(css(overlay))
+    neighbors = tab.bounding_boxes(css("header, .beside > *, .cells:has(~ .welcome)"))
+    expect neighbors.filter(neighbor => neighbor.overlaps(box)) == []
+    expect 0.0 <= box.x <= F64(width) - box.width
+    expect not tab.overflows_horizontally(css("html, .panel, .welcome"))
+  }
 }
