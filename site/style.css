@@ -89,7 +89,8 @@
 
 .tile.gem { background: var(--gem); }
 
-@media (max-width: 44rem) {
-  .panel { padding: 0.5rem 0.7rem; }
-  .panel h2 { margin-bottom: 0.25rem; font-size: 0.62rem; }
+/* A phone, upright or sideways. */
+@media (max-width: 44rem), (max-height: 30rem) {
+  .panel { padding: 0.35rem 0.5rem; border-radius: 0.75rem; }
+  .panel h2 { margin-bottom: 0.2rem; font-size: 0.62rem; }
 }

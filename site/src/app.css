@@ -14,7 +14,7 @@
 }
 
 /* On a tablet the dune keeps one column beside it, and on a phone none. */
-@media (max-width: 60rem) {
+@media (max-width: 60rem), (max-height: 30rem) {
   .playfield {
     grid-template-columns: minmax(0, clamp(20rem, 100dvh - 6rem, 44rem)) 17rem;
     grid-template-areas: "board goals" "board hand" "board controls" "finds mirage" "ledger mirage";
@@ -34,15 +34,35 @@
   .playfield :global(.ledger) { grid-area: ledger; }
 }
 
-@media (max-width: 44rem) {
+/* On a phone, the dune gets the height that the other parts of a drop leave it. That's in svh, so
+   that it stays put as the browser's bars come and go. The mirage is the last of those parts, since
+   it's the one that grows. */
+@media (max-width: 44rem), (max-height: 30rem) {
   .playfield {
     grid-template-columns: minmax(0, 32rem);
-    grid-template-areas: "goals" "hand" "board" "mirage" "controls" "finds" "ledger";
+    grid-template-areas: "goals" "hand" "board" "controls" "mirage" "finds" "ledger";
     grid-template-rows: none;
-    gap: 0.4rem;
-    margin-top: 0.4rem;
+    gap: 0.25rem;
+    margin-top: 0.25rem;
     padding-inline: 0.5rem;
   }
 
-  .middle { margin: -0.4rem -0.5rem; }
+  .middle {
+    justify-self: center;
+    width: min(100% + 1rem, max(100svh - 22rem, 18rem));
+  }
+}
+
+/* Sideways, the dune has the left to itself. */
+@media (max-height: 30rem) and (min-width: 35rem) {
+  .playfield {
+    grid-template-columns: min(100% - 19.5rem, max(100svh - 3.25rem, 18rem)) minmax(0, 27rem);
+    grid-template-areas:
+      "board goals" "board hand" "board controls" "board mirage" "finds mirage" "ledger mirage";
+    grid-template-rows: repeat(3, min-content) 1fr auto auto;
+    gap: 0.25rem 0.5rem;
+  }
+
+  /* The margin is for the welcome line, if it wraps. */
+  .middle { width: 100%; margin-bottom: 1.25rem; }
 }

@@ -56,7 +56,7 @@ canvas {
 
 .welcome {
   position: absolute;
-  inset: auto 0 0;
+  inset: 94.5% 0 auto;
   width: fit-content;
   margin: 0 auto;
   padding: 0.3em 1em;
@@ -64,5 +64,15 @@ canvas {
   background: var(--ink);
   color: var(--paper);
   font-size: clamp(0.6rem, 2.3cqi, 1rem);
+  text-align: center;
   pointer-events: none;
+}
+
+/* Upright, there's only room below row 5 for one line, which may be wider than the dune. */
+@media (max-width: 44rem), (max-height: 30rem) {
+  .welcome { inset-inline: -1rem; padding: 0.15em 0.4em; }
+}
+
+@media (max-height: 30rem) and (min-width: 35rem) {
+  .welcome { inset-inline: 0; }
 }

@@ -26,3 +26,20 @@ button:hover:enabled { background: white; }
   color: white;
   font-size: 0.85rem;
 }
+
+/* A hint shares the buttons' row, so that it doesn't push the mirage off the screen. */
+@media (max-width: 44rem), (max-height: 30rem) {
+  .controls { grid-template-columns: repeat(3, 1fr) auto; column-gap: 0; }
+  button { min-height: 2.4rem; padding: 0 0.4rem; font-size: 0.8rem; }
+  button + button { margin-left: 0.25rem; }
+  [role="status"] { display: grid; grid-column: auto; }
+
+  .hint {
+    align-content: center;
+    max-width: 9.5rem;
+    margin: 0 0 0 0.25rem;
+    padding: 0.2rem 0.4rem;
+    font-size: 0.7rem;
+    line-height: 1.25;
+  }
+}

@@ -42,6 +42,16 @@ p {
 .onward button:not(.primary) { background: var(--well); }
 .onward .primary, .onward p { grid-column: 1 / -1; }
 
+/* On a small dune, the card shrinks to stay within it. */
+@container (max-width: 25rem) {
+  .finish { gap: 0.1rem; width: 96%; padding: 2.5cqi; }
+  .earned-here { font-size: 8cqi; }
+  strong { font-size: 7.5cqi; }
+  p { font-size: 3.9cqi; line-height: 1.35; }
+  .onward { gap: 1.5cqi; margin-top: 1.5cqi; }
+  .onward button { font-size: 4.2cqi; }
+}
+
 @keyframes arrive {
   from { opacity: 0; }
 }

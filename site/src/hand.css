@@ -51,11 +51,11 @@ ol {
   font-size: 0.7rem;
 }
 
-@media (max-width: 44rem) {
+@media (max-width: 44rem), (max-height: 30rem) {
   .hand { grid-template-columns: auto 1fr; gap: 0.7rem; }
-  ol { gap: 0.2rem; height: 2.2rem; }
-  .tile, .spent { width: 1.7rem; height: 1.8rem; font-size: 1rem; }
-  .tile.next { width: 2.5rem; height: 2.2rem; font-size: 1.5rem; }
-  .wind li { font-size: 1.05rem; }
+  ol { gap: 0.2rem; height: 1.9rem; }
+  .tile, .spent { width: 1.7rem; height: 1.6rem; font-size: 1rem; }
+  .tile.next { width: 2.5rem; height: 1.9rem; font-size: 1.4rem; }
+  .wind li { font-size: 1rem; line-height: 1.05; }
   .wind small { font-size: 0.6rem; }
 }

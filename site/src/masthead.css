@@ -88,19 +88,20 @@ h1 {
 
 .tools button:hover { background: white; }
 
-@media (max-width: 60rem) {
+@media (max-width: 60rem), (max-height: 30rem) {
   .tools .wide-only { display: none; }
 }
 
-@media (max-width: 44rem) {
+@media (max-width: 44rem), (max-height: 30rem) {
   header {
     grid-template-columns: 1fr auto;
-    gap: 0.2rem;
+    gap: 0 0.2rem;
     max-width: 33rem;
-    padding: 0.4rem 0.5rem 0;
+    padding: 0.2rem 0.5rem 0;
   }
 
-  h1 { font-size: 1.35rem; }
+  h1 { font-size: 1.2rem; }
+  .days { font-size: min(0.85rem, 3.25vw); }
 
   .stages {
     grid-area: 2 / 1 / auto / -1;
@@ -112,4 +113,15 @@ h1 {
     padding: 0 0.2rem;
     font-size: 0.85rem;
   }
+}
+
+@media (max-height: 30rem) and (min-width: 35rem) {
+  header { grid-template-columns: 1fr auto auto; gap: 0.4rem; max-width: none; }
+  hgroup { display: flex; flex-wrap: wrap; align-items: center; gap: 0 0.6rem; }
+  .stages { grid-area: auto; }
+  .stages :global([role="tab"]) { padding-inline: 0.4rem; font-size: 0.8rem; }
+}
+
+@media (max-height: 30rem) and (35rem <= width <= 44rem) {
+  .stages :global([role="tab"]) { flex-direction: column; gap: 0; }
 }

@@ -57,10 +57,23 @@ figcaption {
   font-weight: 700;
 }
 
-@media (max-width: 44rem) {
-  .mirage { grid-template-columns: 54% minmax(0, 1fr); }
-  .pictures { gap: 0.3rem; }
+/* The words and points come first, and the pictures may be below the screen. */
+@media (max-width: 44rem), (max-height: 30rem) {
+  .mirage { gap: 0.3rem; }
+  .pictures { grid-template-columns: repeat(2, minmax(0, 8rem)); justify-content: center; }
   .stacks { gap: 1px; padding: 3px; font-size: 13cqi; }
   figcaption { margin-top: 0; font-size: 0.62rem; }
-  .reading { gap: 0.15rem; font-size: 0.75rem; }
+
+  .reading {
+    order: -1;
+    grid-template-columns: 1fr auto;
+    align-items: baseline;
+    gap: 0.15rem;
+    min-height: 4.4rem;
+    font-size: 0.75rem;
+    line-height: 1.3;
+  }
+
+  .reading p, .reading :global(ul) { grid-column: 1 / -1; }
+  .reading .again { grid-area: 1 / 2; }
 }

@@ -50,7 +50,7 @@ pub view Mirage() {
 view Forecast(outcome: Outcome) {
   <h2>"Mirage: {outcome.turn.tile.letter} on {name_of(outcome.turn.cell)}"</h2>
   <p class="summary">{summary_of(outcome)}</p>
-  <FindList finds={outcome.finds}/>
+  <FindList finds={outcome.finds} is_brief={true}/>
   if session.aim?.is_tapped == true { <p class="again">"Tap it again to drop."</p> }
 }
 

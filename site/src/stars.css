@@ -74,18 +74,22 @@ li .star { font-size: 1.2rem; }
   .star.earned { animation: none; }
 }
 
-@media (max-width: 44rem) {
+@media (max-width: 44rem), (max-height: 30rem) {
   .goals {
     display: grid;
-    grid-template-columns: 3.9rem 1fr;
-    gap: 0.3rem;
+    grid-template-columns: 3.5rem 1fr;
+    gap: 0.2rem;
+    line-height: 1.3;
   }
 
   .score { display: block; padding: 0; }
-  .score strong { display: block; font-size: 1.9rem; }
-  small { font-size: 0.68rem; }
-  ul { gap: 0.1rem; padding: 0; border: 0; font-size: 0.78rem; }
-  li .star { font-size: 0.95rem; }
+  .score strong { display: block; font-size: 1.5rem; line-height: 1; }
+  .score small { display: block; text-align: left; }
+  small { font-size: 0.64rem; }
+  ul { display: flex; flex-wrap: wrap; gap: 0.15rem 0.5rem; padding: 0; border: 0; font-size: 0.7rem; }
+  li { gap: 0.2rem; }
+  li:first-child { width: 100%; }
+  li .star { font-size: 0.85rem; }
 
   .buried {
     display: flex;

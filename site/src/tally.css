@@ -25,6 +25,7 @@ li {
 li small { color: var(--ember); }
 li.buried { background: var(--gem); }
 li.buried small { color: inherit; }
+li.rest { display: none; }
 
 .bar {
   display: flex;
@@ -69,6 +70,10 @@ i {
   border-radius: 50%;
 }
 
-@media (max-width: 44rem) {
-  li { padding: 0 0.35rem; font-size: 0.72rem; }
+@media (max-width: 44rem), (max-height: 30rem) {
+  ul { gap: 0.15rem; }
+  li { padding: 0 0.3rem; font-size: 0.68rem; }
+  li small { font-size: 0.6rem; }
+  li.wide-only { display: none; }
+  li.rest { display: block; }
 }

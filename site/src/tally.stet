@@ -12,15 +12,22 @@ pub view Finds() {
   </section>
 }
 
-pub view FindList(finds: [Find]) {
+// Two rows on a phone have room for this many entries.
+const brief_size = 6
+
+// On a phone, a brief list that's too long ends in a count of the rest.
+pub view FindList(finds: [Find], is_brief: Bool = false) {
+  live kept = if is_brief and finds.size > brief_size { brief_size - 1 } else { finds.size }
+
   <ul>
     for at, find in finds key at {
-      <li class.buried={find.is_buried}>
+      <li class.buried={find.is_buried} class.wide-only={at >= @kept}>
         <b>{find.text}</b>
         if find.round > 1 { " " <small>"echo ×{find.round}"</small> }
         " {find.points}"
       </li>
     }
+    if @kept < finds.size { <li class="rest">"and {finds.size - @kept} more"</li> }
   </ul>
 }
 
