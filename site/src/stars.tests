@@ -27,3 +27,17 @@ test "the clue says when a letter of the word has run out" with test_tabs {
   for name in ["A2", "A3", "B3", "D3", "E5"] { tab.double_click(cell(name)) }
   expect tab.texts(css(".clue")) == ["A gem is gone, and there's no spare."]
 }
+
+test "the clue asks for a Reset once the drops that it names are spent" with test_tabs {
+  tab = open_tab("/")
+  tab.double_click(cell("A2"))
+  expect tab.texts(css(".clue")) == ["Reset, and your first drop can do it, in row 4."]
+  tab.click("Undo")
+  expect tab.texts(css(".clue")) == ["Your first drop can do it, in row 4."]
+
+  open_dune(tab, "noon")
+  tab.double_click(cell("C3"))
+  expect tab.texts(css(".clue")) == ["Your first 2 drops can do it, in row 3."]
+  tab.double_click(cell("C1"))
+  expect tab.texts(css(".clue")) == ["Reset, and your first 2 drops can do it, in row 3."]
+}
