@@ -1,7 +1,12 @@
 import clock { FakeClock }
+import random
 import test_tabs { css, open_tab }
 import time
-import ./player { cell, open_dune }
+import ./day { Stage }
+import ./deal { deal }
+import ./game { Game }
+import ./grid { Cell, name_of }
+import ./player { cell, is_playing, open_dune }
 
 fn may_29() -> FakeClock {
   FakeClock { ms: (time.parse("2027-05-29T09:00:00Z") else never).ms() }
@@ -40,4 +45,41 @@ test "the clue asks for a Reset once the drops that it names are spent" with tes
   expect tab.texts(css(".clue")) == ["Your first 2 drops can do it, in row 3."]
   tab.double_click(cell("C1"))
   expect tab.texts(css(".clue")) == ["Reset, and your first 2 drops can do it, in row 3."]
+}
+
+fn keeps_the_gems(game: Game, onto: Cell) -> Bool {
+  after = Game.replay(game.puzzle, game.drops + [onto])
+  not after.has_found_buried()
+    and not (after.dune.scored + after.dune.lost).any(tile => tile.is_gem)
+}
+
+test "with every gem in play, the clue only promises drops that are still to come" with test_tabs {
+  set_time_limit(120s)
+  tab = open_tab("/")
+  var rng = random.new(1)
+  for (stage, named) in [(Stage.dawn, 1), (Stage.noon, 2), (Stage.dusk, 3)] {
+    open_dune(tab, stage.name)
+    promise = tab.texts(css(".clue")).join("")
+    clues = List.filled_by(6, made => {
+      if made < named { copy promise } else { promise.replace("Your", "Reset, and your") }
+    })
+
+    var game = Game(deal(time.Date { year: 2027, month: 3, day: 1 }, stage).puzzle)
+    for made in 0..5 {
+      quiet = List.filled_by(25, at => at).filter(at => keeps_the_gems(game, at))
+      onto = quiet[rng.below(quiet.size)]
+      _ = game.drop(onto)
+
+      // A drop isn't spent until it has played out, or the clue would give away its end.
+      tab.click(cell(name_of(onto)))
+      expect is_playing(tab) and tab.texts(css(".clue")) == [clues[made]]
+      tab.click(cell(name_of(onto)))
+      expect tab.texts(css(".clue")) == [clues[made + 1]]
+    }
+
+    for made in reverse 0..5 {
+      tab.press("u")
+      expect tab.texts(css(".clue")) == [clues[made]]
+    }
+  }
 }
