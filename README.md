@@ -15,7 +15,7 @@ Each day has three dunes, Dawn, Noon and Dusk, and you get five letters for each
 
 On a phone, at 390 by 664 or 844 by 390, the goals, the dune, the next letter, Undo and the mirage's words and points are in view together. A preview of more than six words lists five there, and counts the rest. The mirage's two pictures may need scrolling, and so may a smaller screen.
 
-A dune has three stars: one for booming its buried word, one for booming five words, and one for matching the fox's score. Five turquoise gems carry the buried word's letters, but the word counts whichever tiles spell it. Once a gem is gone, the clue says whether a plain tile with its letter is left. Undo and Reset are free, and Hint follows the fox's tracks. Earlier days stay open, and progress is kept in your browser.
+A dune has three stars: one for booming its buried word, one for booming five words, and one for matching the fox's score. Five turquoise gems carry the buried word's letters, but the word counts whichever tiles spell it. The clue says how many drops from the start can uncover it, and asks for a Reset once you've made that many. Once a gem is gone, it says whether a plain tile with its letter is left. Undo and Reset are free, and Hint follows the fox's tracks. Earlier days stay open, and progress is kept in your browser.
 
 ## The rules
 

@@ -129,6 +129,15 @@ test "all through a game by touch, what's needed stays in view and the dune stay
   play_by_touch(screen, 0, :dawn, [5, 10, 11, 13, 24])
 }
 
+test "the longest clue doesn't push the dune down" {
+  tab = open_phone(upright, records: `"2027-02-25 dusk":{"drops":[1,3]}`)
+  for _ in 0..4 { tab.tap("Previous day") }
+  place = tab.bounding_box(css(".cells"))
+  for _ in 0..3 { tab.tap(cell("E5")) }
+  expect tab.texts(css(".clue")) == ["Reset, and your first 3 drops can do it, in column C."]
+  expect tab.bounding_box(css(".cells")) == place
+}
+
 test "the welcome line and the wordiest result card keep clear of their neighbors, at any size" {
   set_time_limit(120s)
   stage = each("dawn", "dusk")

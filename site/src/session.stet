@@ -45,6 +45,7 @@ var progress_before_drop = Progress {}
 pub live shown_progress = if playback.act is none { @saved.value } else { @progress_before_drop }
 pub live shown_record = @shown_progress.record(@day, @stage)
 pub live shown_dune = playback.act?.before else @game.dune
+pub live shown_drop_count = @game.drops.size - if playback.act is none { 0 } else { 1 }
 pub live shown_finds = @game.finds[..@game.finds.size - (playback.act?.words_to_come else 0)]
 
 pub fn aim_at(cell: Cell) { @aim = Aim { cell } }

@@ -48,8 +48,9 @@ view BuriedWord() {
 
 fn clue_text() -> Text {
   opening = if session.stage.depth == 1 { "drop" } else { "{session.stage.depth} drops" }
+  lead = if session.shown_drop_count < session.stage.depth { "Your" } else { "Reset, and your" }
   match clue_for(session.dealt.puzzle, session.shown_dune, session.shown_finds) {
-    :has_all_gems => "Your first {opening} can do it, in {describe_line(session.dealt.site)}."
+    :has_all_gems => "{lead} first {opening} can do it, in {describe_line(session.dealt.site)}."
     :needs_plain_tile => "A gem is gone. A plain tile will do."
     :out_of_reach => "A gem is gone, and there's no spare."
     :uncovered => "Uncovered!"
