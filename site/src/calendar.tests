@@ -30,3 +30,32 @@ test "when the clock goes back, the game stays open and there's a way to today"
   tab.click("Today")
   expect shows_march(tab, 5) and tab.count(css(".hand .tile")) == 4
 }
+
+// Back and forward, by one day, by two and by many.
+const todays = [20, 19, 17, 9, 10, 12, 28, 11, 11, 5, 25, 2]
+
+test "wherever the clock goes, each of the day's buttons works or isn't offered"
+    with test_tabs, Clock = wandering(todays) {
+  set_time_limit(180s)
+  button = each("Previous day", "Next day", "Today")
+  tab = open_tab("/")
+  var shown = todays[0]
+  for today in todays[1..] {
+    wait(1m)
+    expect shows_march(tab, shown) and tab.is_enabled("Previous day")
+    expect tab.is_enabled("Next day") == (shown < today)
+    expect tab.is_visible("Today") == (shown != today)
+    if not tab.is_visible(button) or tab.is_disabled(button) { continue }
+
+    // Each arrow leads to the nearest day that has come, in its direction.
+    days_so_far = List.filled_by(today, at => at + 1)
+    shown = match button {
+      "Previous day" => days_so_far.last_where(day => day < shown) else never
+      "Next day" => days_so_far.first_where(day => day > shown) else never
+      else => today
+    }
+
+    tab.click(button)
+    expect shows_march(tab, shown)
+  }
+}
