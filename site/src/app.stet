@@ -2,6 +2,7 @@
 import widgets/tabs
 import widgets/toasts
 import ./board { Board }
+import ./calendar { DeviceDate, LocalDate }
 import ./controls { Controls }
 import ./desert { Desert }
 import ./hand { Hand }
@@ -11,6 +12,8 @@ import ./mirage { Mirage }
 import ./session
 import ./stars { Goals }
 import ./tally { Finds, Ledger }
+
+with LocalDate = DeviceDate {}
 
 view Page() {
   <div class="page light {session.stage.name}" on.keydown={hear_key(event)}>

@@ -1,32 +1,34 @@
-import clock { FakeClock }
 import test_tabs { BrowserTab, css, open_tab, wait }
 import ./player { cell }
 
-// A clock that's on the first of these days of March 2027, and moves to the next every minute.
-fn wandering(days: [Int]) -> FakeClock {
-  var fake = FakeClock.new()
-  fake.ms += (24h * (days[0] - 1)).ms()
-  for at in 1..days.size {
-    fake.jump_after(1m * at - 30s, 24h * (days[at] - days[at - 1]))
-  }
+with test_tabs, LocalDate = March { day: 5 }
 
-  fake
+// A device whose date the test sets, to a day of March 2027.
+shared type March { day: Int }
+
+March is LocalDate {
+  fn now(self) -> Date? { Date { year: 2027, month: 3, day: @day } }
+}
+
+// The page looks at the date now and then.
+fn set_clock_to(day: Int) {
+  LocalDate.day = day
+  wait(21s)
 }
 
 fn shows_march(tab: BrowserTab, day: Int) -> Bool {
   tab.texts(css(".date")) == ["No. {59 + day} · Mar {day}, 2027"]
 }
 
-test "when the clock goes back, the game stays open and there's a way to today"
-    with test_tabs, Clock = wandering([5, 1, 5]) {
+test "when the clock goes back, the game stays open and there's a way to today" {
   tab = open_tab("/")
   tab.double_click(cell("C3"))
-  wait(1m)
+  set_clock_to(1)
   expect shows_march(tab, 5) and tab.count(css(".hand .tile")) == 4 and tab.is_disabled("Next day")
   tab.click(each("Previous day", "Today"))
   expect shows_march(tab, 1) and tab.count(css(".hand .tile")) == 5
 
-  wait(1m)
+  set_clock_to(5)
   tab.click("Today")
   expect shows_march(tab, 5) and tab.count(css(".hand .tile")) == 4
 }
@@ -34,14 +36,14 @@ test "when the clock goes back, the game stays open and there's a way to today"
 // Back and forward, by one day, by two and by many.
 const todays = [20, 19, 17, 9, 10, 12, 28, 11, 11, 5, 25, 2]
 
-test "wherever the clock goes, each of the day's buttons works or isn't offered"
-    with test_tabs, Clock = wandering(todays) {
+test "wherever the clock goes, each of the day's buttons works or isn't offered" {
   set_time_limit(180s)
   button = each("Previous day", "Next day", "Today")
+  LocalDate.day = todays[0]
   tab = open_tab("/")
   var shown = todays[0]
   for today in todays[1..] {
-    wait(1m)
+    set_clock_to(today)
     expect shows_march(tab, shown) and tab.is_enabled("Previous day")
     expect tab.is_enabled("Next day") == (shown < today)
     expect tab.is_visible("Today") == (shown != today)
