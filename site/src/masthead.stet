@@ -40,10 +40,9 @@ pub view Masthead() {
 }
 
 view Days() {
-  live is_past = session.day < calendar.today
-
+  // If the clock has been set back, the open day may be later than today.
   fn step(days: Int) {
-    if session.day.plus_days(days) is some(day) { session.open_day(day) }
+    if session.day.plus_days(days) is some(day) { session.open_day(min(day, calendar.today)) }
   }
 
   <div class="days">
@@ -56,10 +55,15 @@ view Days() {
       <Icon name={icons.chevron_left}/>
     </button>
     <span class="date">"No. {number_of(session.day)} · {locale.date(session.day)}"</span>
-    <button class="plain" aria-label="Next day" disabled={not @is_past} on.click={step(1)}>
+    <button
+      class="plain"
+      aria-label="Next day"
+      disabled={session.day >= calendar.today}
+      on.click={step(1)}
+    >
       <Icon name={icons.chevron_right}/>
     </button>
-    if @is_past {
+    if session.day != calendar.today {
       <button class="plain today" on.click={session.open_day(calendar.today)}>"Today"</button>
     }
   </div>
