@@ -45,6 +45,7 @@ These hold for every dune and every drop. The proofs are about the rules, and no
 - **The preview of a drop matches its real result:** the same avalanche, dune, words and points. That's so because a drop is made by applying its preview. The page then shows the game that it replays from the saved drops, and that has the same dune, words and points too. That the page saves the drop that it previewed, and draws the preview rightly, is only tested. (game.stet)
 - **Every avalanche ends,** and so does every chain of echoes. (energy.stet, turn.stet)
 - **Updating a dune's record never lowers its best score or takes away its stars,** and changing one record leaves the others alone. That each dune has a record of its own, and that the page updates and stores the right one, are only tested. (progress.stet)
+- **Noting a hint marks a record just when it lacks a star,** and never takes a mark away. That the page notes each hint, and copies the mark, are only tested. (progress.stet)
 - **A hint leads along the fox's trail, or back to it,** and undoes only the drops since the player left it. (hints.stet)
 
 ## What's checked as it runs

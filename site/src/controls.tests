@@ -1,4 +1,4 @@
-import test_tabs { css, open_tab, wait }
+import test_tabs { BrowserTab, css, open_tab, wait }
 import ./player { cell, drop_on, open_dune, stars_on_tabs }
 
 with test_tabs
@@ -38,4 +38,32 @@ test "off the trail, a hint counts down the drops to undo, and goes when the dun
   expect tab.is_visible("A fox's tracks lead to D5.")
   open_dune(tab, "noon")
   expect tab.count(css(".hint, .tracks")) == 0
+}
+
+fn copied_dawn(tab: BrowserTab) -> Text {
+  wait(600ms)
+  tab.click("Copy result")
+  (tab.copied() else never).lines()[1]
+}
+
+test "a hint is free on a dune that has all three stars" {
+  tab = open_tab("/")
+  for name in ["D5", "C3", "A1", "D5", "B2"] { tab.double_click(cell(name)) }
+  wait(600ms)
+  tab.click("Try again")
+  tab.click("Hint")
+  expect tab.is_visible("A fox's tracks lead to D5.")
+  for name in ["D5", "C3", "A1", "D5", "B2"] { tab.double_click(cell(name)) }
+  expect copied_dawn(tab) == "★★★ Dawn 339"
+}
+
+test "a hint before the third star is marked, and a free one leaves the mark" {
+  tab = open_tab("/")
+  for _ in 0..2 {
+    tab.double_click(cell("D5"))
+    tab.click("Hint")
+    for name in ["C3", "A1", "D5", "B2"] { tab.double_click(cell(name)) }
+    expect copied_dawn(tab) == "★★★ Dawn 339 (with hints)"
+    tab.click("Try again")
+  }
 }

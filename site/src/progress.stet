@@ -29,6 +29,14 @@ pub fn Record.update(edit self, drops: [Cell], score: u32, met: [Goal]) {
   @stars = Goal.all.filter(goal => @stars.has(goal) or met.has(goal))
 }
 
+pub fn Record.note_hint(edit self) {
+  // A hint is free once all the stars are won, and a mark that's there stays.
+  claim @had_hint == (old @had_hint or any goal: Goal { not @stars.has(goal) })
+  claim @drops == old @drops and @best == old @best and @stars == old @stars
+
+  if @star_count() < Goal.all.size { @had_hint = true }
+}
+
 pub data Progress is Json { records: Map<Text, Record> = Map() }
 
 // A record that can't be read is left out, so that it doesn't take the others with it.

@@ -96,7 +96,7 @@ pub fn ask_for_hint() {
   if hint_for(@dealt.trail, @game.drops) is none { return }
   @is_hinting = true
   (on_day, at_stage) = (@day, @stage)
-  @saved.change(it => it.change(on_day, at_stage, record => record.had_hint = true))
+  @saved.change(it => it.change(on_day, at_stage, record => record.note_hint()))
 }
 
 pub fn open_stage(chosen: Stage) {

@@ -65,7 +65,7 @@ fn Diary.take_step(edit self, edit seat: Seat, step: Step, edit rng: random.Rng)
     }
     :hint => {
       seat.tab.press("h")
-      if drops != trail {
+      if drops != trail and @record(seat.day, seat.stage).stars.size < 3 {
         @records.get_or_insert((seat.day, seat.stage), Record {}).had_hint = true
       }
     }
