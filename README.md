@@ -58,6 +58,7 @@ The dealer checks on every deal that the fox's trail earns all three stars, and 
 - That the dealer finds a dune at all, for all of 2027 and for random dates. That it has five gems, and that its clue names the right line and number of drops, for the first hundred days and for random dates.
 - That the clue calls the buried word lost just when one of its letters has run out, and asks for a Reset just when its drops are spent.
 - That every sound record is read back from a damaged save.
+- That Undo after a Reset gives back just the game that was there, and when that offer ends.
 - That past dunes stay as they were (see The code).
 - The animation: that each letter ends up where the rules put it, and that no word is listed early.
 - The page: its figures and lists, some of the canvas's pixels, the mouse, touch and keys, interrupted avalanches, damaged saves, midnight, a clock that's set back, and what a phone has in view. In sitting.tests, two tabs take turns at playing, and are compared with a plain record of what was played.
@@ -78,4 +79,4 @@ It's all in site/src.
 
 A saved game is a list of drops, so a change to the dealer, the rules or the word list changes people's past days too. So deal.tests pins every dune of 2027 and a few later days', each with a game played on it, and words.tests pins the word list. Once people have played, make such a change apply only to days that haven't come yet.
 
-The page uses Stet's look, icons, tabs, dialog, toasts and shortcuts. It leaves extra/undo, since Undo only has to shorten the saved list of drops, and widgets/list_keys, which moves along a list and not over a grid. It leaves widgets/tooltips too, since the mirage has a panel of its own that a finger can use.
+The page uses Stet's look, icons, tabs, dialog, toasts and shortcuts. It leaves extra/undo, since Undo only has to shorten the saved list of drops or put one list back, and widgets/list_keys, which moves along a list and not over a grid. It leaves widgets/tooltips too, since the mirage has a panel of its own that a finger can use.

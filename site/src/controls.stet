@@ -5,13 +5,11 @@ import ./hints { Hint }
 import ./session
 
 pub view Controls() {
-  live is_fresh = session.game.drops.is_empty()
-
   <div class="controls">
-    <button disabled={@is_fresh} on.click={session.undo()}>
+    <button disabled={not session.can_undo} on.click={session.undo()}>
       <Icon name={icons.undo_2}/>"Undo"
     </button>
-    <button disabled={@is_fresh} on.click={session.start_over()}>
+    <button disabled={session.game.drops.is_empty()} on.click={session.start_over()}>
       <Icon name={icons.rotate_ccw}/>"Reset"
     </button>
     <button disabled={session.game.drops == session.dealt.trail} on.click={session.ask_for_hint()}>

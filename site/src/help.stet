@@ -87,7 +87,7 @@ view Steps() {
       </div>
       <p>
         <b>"Dig. "</b>
-        "Five gems carry the buried word's letters, though plain tiles count too, and there's always a way to boom it. Undo as often as you like."
+        "Five gems carry the buried word's letters, though plain tiles count too, and there's always a way to boom it. Undo as often as you like. Straight after Reset or Try again, Undo brings back all of your drops."
       </p>
     </li>
   </ol>

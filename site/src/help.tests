@@ -8,6 +8,7 @@ test "the help opens and closes, and keys pressed in it don't touch the game" {
   drop_on(tab, "A2")
   tab.click("How to play")
   expect tab.has_text(role(:dialog), "score 10, 30 and 60")
+  expect tab.has_text(role(:dialog), "after Reset or Try again, Undo brings back all of your drops")
   tab.press("r")
   tab.click("Play")
   expect tab.count(role(:dialog)) == 0 and tab.count(css(".hand .tile")) == 4

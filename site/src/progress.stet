@@ -29,6 +29,11 @@ pub fn Record.update(edit self, drops: [Cell], score: u32, met: [Goal]) {
   @stars = Goal.all.filter(goal => @stars.has(goal) or met.has(goal))
 }
 
+// Whether nothing has been played since `earlier` was reset. A hint isn't play.
+pub fn Record.is_reset_of(self, earlier: Record) -> Bool {
+  @drops.is_empty() and @best == earlier.best and @star_count() == earlier.star_count()
+}
+
 pub fn Record.note_hint(edit self) {
   // A hint is free once all the stars are won, and a mark that's there stays.
   claim @had_hint == (old @had_hint or any goal: Goal { not @stars.has(goal) })

@@ -10,15 +10,22 @@ import ./goals { goals_met }
 import ./grid { Cell }
 import ./hints { hint_for }
 import ./playback
-import ./progress { Progress, read_progress }
+import ./progress { Progress, Record, read_progress }
 
-// If another tab plays on, what's being played out here no longer leads to the saved game.
 live saved = storage.slot(
   "progress",
   Progress {},
   from_text: read_progress,
-  on.outside_change: playback.skip(),
+  on.outside_change: follow_other_tab(),
 )
+
+fn follow_other_tab() {
+  // What's being played out here may no longer lead to the saved game.
+  playback.skip()
+  if @before_reset is some(earlier) and not @saved.value.record(@day, @stage).is_reset_of(earlier) {
+    @before_reset = none
+  }
+}
 
 pub var day = calendar.today
 pub var stage = @saved.value.latest_stage(@day)
@@ -39,6 +46,10 @@ pub live preview = if playback.act is none and @aim is some(aim) {
 // A hint stays up through any Undo that it asks for, until the next drop.
 var is_hinting = false
 pub live hint = if @is_hinting { hint_for(@dealt.trail, @game.drops) } else { none }
+
+// The open dune's record as it was before a Reset, for as long as Undo can bring its drops back.
+var before_reset: Record? = none
+pub live can_undo = @before_reset is not none or not @game.drops.is_empty()
 
 // The panels keep pace with the playback, so that they don't give away how a drop ends.
 var progress_before_drop = Progress {}
@@ -69,18 +80,28 @@ fn drop(cell: Cell) {
   var played = copy @game
   outcome = played.drop(cell) else return
   @is_hinting = false
+  @before_reset = none
   @progress_before_drop = @saved.value
   save(played)
   playback.perform(acts_of(outcome))
 }
 
-pub fn undo() { go_back_to(max(@game.drops.size - 1, 0)) }
+pub fn undo() {
+  if @before_reset.take() is some(earlier) {
+    go_back_to(earlier.drops)
+  } else {
+    go_back_to(@game.drops[..max(@game.drops.size - 1, 0)])
+  }
+}
 
-pub fn start_over() { go_back_to(0) }
+pub fn start_over() {
+  if not @game.drops.is_empty() { @before_reset = @saved.value.record(@day, @stage) }
+  go_back_to([])
+}
 
-fn go_back_to(drop_count: Int) {
+fn go_back_to(drops: [Cell]) {
   playback.skip()
-  save(Game.replay(@dealt.puzzle, @game.drops[..drop_count]))
+  save(Game.replay(@dealt.puzzle, drops))
 }
 
 fn save(played: Game) {
@@ -103,12 +124,14 @@ pub fn open_stage(chosen: Stage) {
   playback.skip()
   stop_aiming()
   @is_hinting = false
+  if chosen != @stage { @before_reset = none }
   @stage = chosen
 }
 
 // Any day can be played, from the first to today.
 pub fn open_day(chosen: Date) {
   if not (first_day <= chosen <= calendar.today) { return }
+  @before_reset = none
   @day = chosen
   open_stage(@saved.value.latest_stage(chosen))
 }

@@ -60,6 +60,90 @@ test "Reset keeps the stars and the best score" {
   expect score(tab) == "70, Best 186" and earned(tab) == [true, false, false]
 }
 
+test "Undo takes back a Reset all at once, and then one drop at a time" {
+  tab = open_tab("/")
+  for name in ["D5", "C3"] { tab.double_click(cell(name)) }
+  played = tab.screen()
+  for _ in 0..2 { tab.press("r") }
+  expect score(tab) == "0, Best 319" and tab.is_enabled("Undo") and tab.is_disabled("Reset")
+  tab.press("u")
+  expect not is_playing(tab) and tab.screen() == played and score(tab) == "319, Best 319"
+  tab.click("Undo")
+  expect score(tab) == "186, Best 319"
+  tab.click("Undo")
+  expect score(tab) == "0, Best 319" and tab.is_disabled("Undo")
+}
+
+test "Undo after Try again brings back the result card, until a reload" {
+  tab = open_tab("/")
+  for name in ["D5", "C3", "A1", "D5", "B2"] { tab.double_click(cell(name)) }
+  wait(600ms)
+  tab.click("Try again")
+  tab.click("Undo")
+  expect tab.texts(css(".finish strong")) == ["339 points"] and stars_on_tabs(tab) == [3, 0, 0]
+  wait(600ms)
+  tab.click("Try again")
+  tab.reload()
+  expect tab.is_disabled("Undo")
+}
+
+// The Reset comes while the second drop is still playing out.
+fn open_and_reset() -> BrowserTab {
+  tab = open_tab("/")
+  tab.double_click(cell("D5"))
+  tab.click(cell("C3"))
+  tab.click("Reset")
+  tab
+}
+
+test "a drop after a Reset gives up the old game" {
+  tab = open_and_reset()
+  tab.double_click(cell("A2"))
+  tab.click("Undo")
+  expect stack_at(tab, "A2") == "A2: O on T" and score(tab) == "0, Best 319"
+  expect tab.is_disabled("Undo")
+}
+
+test "so does opening another dune or day" {
+  tab = open_and_reset()
+  is_by_day = each(true, false)
+  for (button, stage) in [("Previous day", "noon"), ("Today", "dawn")] {
+    if is_by_day { tab.click(button) } else { open_dune(tab, stage) }
+    tab.press("u")
+    expect tab.is_disabled("Undo")
+  }
+}
+
+test "so does another tab's drop on this dune, even if it's taken back" {
+  tab = open_and_reset()
+  other = open_tab("/")
+  other.double_click(cell("A2"))
+  wait(10ms)
+  other.click("Undo")
+  wait(10ms)
+  expect tab.is_disabled("Undo")
+}
+
+test "so does a better score from play that this tab didn't see" {
+  tab = open_and_reset()
+  tab.store(:local, "progress", (tab.stored(:local, "progress") else never).replace("319", "330"))
+  wait(10ms)
+  expect tab.is_disabled("Undo")
+}
+
+test "hints, choosing the open dune and another tab's play elsewhere leave a Reset undoable" {
+  tab = open_and_reset()
+  tab.click("Hint")
+  open_dune(tab, "dawn")
+  other = open_tab("/")
+  other.click("Hint")
+  open_dune(other, "noon")
+  other.double_click(cell("C3"))
+  wait(10ms)
+  tab.click("Undo")
+  expect score(tab) == "319, Best 319"
+}
+
 test "a reload in the middle of a drop keeps it, and comes back to the same dune" {
   tab = open_tab("/")
   open_dune(tab, "noon")

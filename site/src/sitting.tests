@@ -22,9 +22,13 @@ type Step = follow | stray | undo | reset | hint | change_stage | change_day | r
 // Drops come most often, so that some games get to their end.
 const steps: List<Step> = List.filled(9, Step.follow) + Step.all + [Step.reset, :change_stage]
 
-data Seat { tab: BrowserTab, day: Date = today, stage: Stage = :dawn }
+// Then Reset and Undo come more often, so that all kinds of steps fall between them.
+const restless_steps: List<Step> = Step.all + [Step.stray, :stray, :reset, :reset, :undo, :undo]
 
-type Diary { records: Map<(Date, Stage), Record> = Map() }
+// `offer` has the drops that Undo would bring back after a Reset.
+data Seat { tab: BrowserTab, day: Date = today, stage: Stage = :dawn, offer: List<Cell> = [] }
+
+type Diary { records: Map<(Date, Stage), Record> = Map(), resets_undone: Int = 0 }
 
 fn Diary.record(self, day: Date, stage: Stage) -> Record {
   @records.get((day, stage)) else Record {}
@@ -55,13 +59,20 @@ fn Diary.drop(edit self, seat: Seat, onto: Cell) {
 fn Diary.take_step(edit self, edit seat: Seat, step: Step, edit rng: random.Rng) {
   trail = deal(seat.day, seat.stage).trail
   drops = copy @record(seat.day, seat.stage).drops
+  dune = (seat.day, seat.stage)
   match step {
     :follow => @drop(seat, trail[min(drops.size, 4)])
     :stray => @drop(seat, rng.below(25))
-    :undo | :reset => {
-      seat.tab.press(if step == :undo { "u" } else { "r" })
-      kept = if step == :undo { max(drops.size - 1, 0) } else { 0 }
-      @records.get_or_insert((seat.day, seat.stage), Record {}).drops.truncate(kept)
+    :undo => {
+      seat.tab.press("u")
+      if not seat.offer.is_empty() { @resets_undone += 1 }
+      edit record = @records.get_or_insert((seat.day, seat.stage), Record {})
+      if record.drops.pop() is none { record.drops = seat.offer }
+    }
+    :reset => {
+      seat.tab.press("r")
+      if not drops.is_empty() { seat.offer = drops }
+      @records.get_or_insert((seat.day, seat.stage), Record {}).drops.clear()
     }
     :hint => {
       seat.tab.press("h")
@@ -84,6 +95,8 @@ fn Diary.take_step(edit self, edit seat: Seat, step: Step, edit rng: random.Rng)
       seat.stage = @furthest_stage(today)
     }
   }
+
+  if step == :reload or (seat.day, seat.stage) != dune { seat.offer.clear() }
 }
 
 fn Diary.check_screen(self, seat: Seat) {
@@ -93,6 +106,7 @@ fn Diary.check_screen(self, seat: Seat) {
   expect seat.tab.texts(css(".score strong, .score small")).join(", ") == "{game.score()}{best}"
   expect seat.tab.count(css(".goals .earned")) == record.stars.size
   expect seat.tab.count(css(".hand .tile")) == 5 - record.drops.size
+  expect seat.tab.is_disabled("Undo") == (record.drops.is_empty() and seat.offer.is_empty())
   expect seat.tab.texts(css(".finds b")) == game.finds.map(find => copy find.text)
   counts = [game.dune.tile_count(), game.dune.scored.size, game.dune.lost.size]
   expect seat.tab.texts(css(".ledger dd")) == counts.map(count => "{count}")
@@ -106,11 +120,16 @@ fn Diary.check_save(self, tab: BrowserTab) {
 }
 
 test "two tabs keep each dune's drops, best score and stars, whatever is done in either" {
-  set_time_limit(240s)
+  set_time_limit(400s)
   var rng = random.new(1), diary = Diary {}
   var seats = [Seat { tab: open_tab("/") }, Seat { tab: open_tab("/") }]
-  for _ in 0..150 {
-    diary.take_step(edit seats[rng.below(2)], steps[rng.below(steps.size)], edit rng)
+  for count in 0..230 {
+    choices = if count < 150 { steps } else { restless_steps }
+    diary.take_step(edit seats[rng.below(2)], choices[rng.below(choices.size)], edit rng)
+    for edit seat in seats {
+      if not diary.record(seat.day, seat.stage).drops.is_empty() { seat.offer.clear() }
+    }
+
     wait(10ms)
     diary.check_save(seats[0].tab)
     for seat in seats { diary.check_screen(seat) }
@@ -119,4 +138,5 @@ test "two tabs keep each dune's drops, best score and stars, whatever is done in
   // The walk got far enough to matter.
   expect diary.records.count((_, record) => record.stars.size == 3) >= 2
   expect diary.records.any((dune, record) => dune.0 == yesterday and record.best > 0)
+  expect diary.resets_undone >= 3
 }
