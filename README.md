@@ -34,14 +34,15 @@ A dune has three stars: one for booming its buried word, one for booming five wo
 
 ## What's proved
 
-These hold for every dune and every drop. The proofs are about the rules, and not about what the page draws. They say nothing about a call that panics or never returns.
+These hold for every dune and every drop, with either word list. The proofs are about the rules, and not about what the page draws. They say nothing about a call that panics or never returns.
 
 - **The totals add up.** Every letter that the dune began with, or that was dropped on it, is in just one place: on the dune, among the scored letters or off the edge. (dune.stet, game.stet)
 - **Every scored letter is in a scored word.** The scored letters are just the tiles of the words that the player is credited with, echoes included. (turn.stet, game.stet)
 - **Each word that booms is credited once,** with the round and the points that the rules give it. The buried word is known by its spelling alone. Adding the points up to a score, and awarding the stars, are only tested. (scoring.stet, game.stet)
 - **A drop's story is complete.** The tile lands, each wave and each boom begins where the last ended, and the last ends with the dune that's left. A boom takes the top letters of its words' lines, and no others. The acts that the page plays out join up in the same way. (turn.stet, acts.stet)
 - **An avalanche follows the puzzle's marked order.** In each wave just the full stacks topple, in reading order. Each sends its top four letters out in the marked order, and changes no stacks but its own and its neighbors'. That the page shows that order is only tested. (grid.stet, dune.stet, turn.stet, game.stet)
-- **Words are judged only after the avalanche ends.** A line blows away only when no stack is full. Each word that booms is spelled by top letters, is in the list, and is the longest in its line, or the first of two that are as long. No word is left showing afterward. Reading the list from words.txt is only tested. (words.stet, reading.stet, turn.stet)
+- **Words are judged only after the avalanche ends.** A line blows away only when no stack is full. Each word that booms is spelled by top letters, is in the dune's list, and is the longest in its line, or the first of two that are as long. No word is left showing afterward. Reading the list from words.txt is only tested. (words.stet, reading.stet, turn.stet)
+- **A dune's date decides its list.** Each dune is dealt with its date's list, and every preview and boom of its game uses that one. The later list is just the earlier one and the additions. That those are the ten words above, and that the page deals by the open dune's date, are only tested. (day.stet, deal.stet, game.stet, words.stet)
 - **The preview of a drop matches its real result:** the same avalanche, dune, words and points. That's so because a drop is made by applying its preview. The page then shows the game that it replays from the saved drops, and that has the same dune, words and points too. That the page saves the drop that it previewed, and draws the preview rightly, is only tested. (game.stet)
 - **Every avalanche ends,** and so does every chain of echoes. (energy.stet, turn.stet)
 - **Updating a dune's record never lowers its best score or takes away its stars,** and changing one record leaves the others alone. That each dune has a record of its own, and that the page updates and stores the right one, are only tested. (progress.stet)
@@ -77,6 +78,6 @@ It's all in site/src.
 | The canvas | acts, motion and scene work out what to show, on layout's measures. paint, stones, marks and brush draw it |
 | The views | app, masthead, board, hand, mirage, controls, stars, tally, finish, help, desert, with wording for their sentences |
 
-A saved game is a list of drops, so a change to the dealer, the rules or the word list changes people's past days too. So deal.tests pins every dune of 2027 and a few later days', each with a game played on it, and words.tests pins the word list. Once people have played, make such a change apply only to days that haven't come yet.
+A saved game is a list of drops, so a change to the dealer, the rules or the word list changes people's past days too. So deal.tests pins every dune of 2027 and a few later days', each with a game played on it, and words.tests pins both word lists. Make such a change apply only to days that haven't come yet, as `word_list_of` in day.stet does.
 
 The page uses Stet's look, icons, tabs, dialog, toasts and shortcuts. It leaves extra/undo, since Undo only has to shorten the saved list of drops or put one list back, and widgets/list_keys, which moves along a list and not over a grid. It leaves widgets/tooltips too, since the mirage has a panel of its own that a finger can use.

@@ -35,7 +35,9 @@ pub fn acts_of(outcome: Outcome) -> List<Act> {
 
   // No word is seen to boom while a stack is full.
   claim every act in result {
-    if act.event is :boom(words, _) { act.before.is_settled() and words == words_on(act.before) }
+    if act.event is :boom(words, _) {
+      act.before.is_settled() and words == words_on(act.before, outcome.turn.list)
+    }
   }
 
   turn = outcome.turn

@@ -1,5 +1,6 @@
 // Each day has three dunes, and the same ones for everybody.
 import time { Date }
+import ./words { WordList }
 
 // `depth` is how many drops it takes to uncover the buried word, by the way that it was buried.
 pub table Stage | title: Str | depth: Int {
@@ -14,6 +15,15 @@ pub const first_day = Date { year: 2027, month: 1, day: 1 }
 
 // The first day is number 1.
 pub fn number_of(day: Date) -> Int { day.day_number() - first_day.day_number() + 1 }
+
+const first_day_of_longer_list = Date { year: 2027, month: 4, day: 1 }
+
+// `day` is the dune's own date, and not the day on which it's played.
+pub fn word_list_of(day: Date) -> WordList {
+  claim (result == :original) == (day.year < 2027 or (day.year == 2027 and day.month < 4))
+
+  if day < first_day_of_longer_list { :original } else { :longer }
+}
 
 // There's a prime number of these, so that a word comes back at another time of day.
 pub const buried_words: List<Text> = [

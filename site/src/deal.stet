@@ -4,13 +4,14 @@
 // Saved games are lists of drops, so any change to what's dealt here changes them too.
 import random { Rng }
 import time { Date }
-import ./day { Stage, buried_word, serial_of }
+import ./day { Stage, buried_word, serial_of, word_list_of }
 import ./dune { Dune, Tile, full_height }
 import ./game { Game, Puzzle }
 import ./goals { Goal }
 import ./grid { Cell, Direction, Order, cell_count, side }
 import ./reading { Line, lines }
 import ./turn { Turn }
+import ./words { WordList }
 
 pub const hand_size = 5
 
@@ -42,14 +43,18 @@ fn reaches_goals(game: Game, par: Int) -> Bool {
 }
 
 pub fn deal(day: Date, stage: Stage) -> Deal {
+  claim result.puzzle.list == word_list_of(day)
+
   var rng = random.new(serial_of(day, stage))
   loop {
-    if try_deal(edit rng, buried_word(day, stage), stage.depth) is some(dealt) { return dealt }
+    if try_deal(edit rng, buried_word(day, stage), stage.depth, word_list_of(day)) is some(dealt) {
+      return dealt
+    }
   }
 }
 
-fn try_deal(edit rng: Rng, buried: Str, depth: Int) -> Deal? {
-  heap = try random_puzzle(edit rng, buried)
+fn try_deal(edit rng: Rng, buried: Str, depth: Int, list: WordList) -> Deal? {
+  heap = try random_puzzle(edit rng, buried, list)
   opening = try random_opening(edit rng, heap, depth)
   puzzle = try with_gems(heap, try line_of_travelers(heap, opening))
   words = (try last_turn(puzzle, opening)).booms.flat_map(boom => boom.words)
@@ -62,13 +67,13 @@ fn try_deal(edit rng: Rng, buried: Str, depth: Int) -> Deal? {
   Deal { puzzle, trail, par: game.score(), site }
 }
 
-fn random_puzzle(edit rng: Rng, buried: Str) -> Puzzle? {
+fn random_puzzle(edit rng: Rng, buried: Str, list: WordList) -> Puzzle? {
   stacks = List.filled_by(cell_count, cell => {
     random_tiles(edit rng, heights[rng.below(heights.size)], first_id: cell * full_height)
   })
 
   hand = random_tiles(edit rng, hand_size, first_id: cell_count * full_height)
-  Puzzle.of(Dune(stacks), hand, random_order(edit rng), buried)
+  Puzzle.of(Dune(stacks), hand, random_order(edit rng), buried, list)
 }
 
 fn random_tiles(edit rng: Rng, count: Int, first_id: Int = 0) -> List<Tile> {
@@ -117,7 +122,7 @@ fn with_gems(puzzle: Puzzle, gems: [Tile]) -> Puzzle? {
   stacks =
     puzzle.start.stacks.map(stack => stack.map(tile => relettered(tile, gems, puzzle.buried)))
   hand = puzzle.hand.map(tile => relettered(tile, gems, puzzle.buried))
-  Puzzle.of(Dune(stacks), hand, puzzle.order, puzzle.buried)
+  Puzzle.of(Dune(stacks), hand, puzzle.order, puzzle.buried, puzzle.list)
 }
 
 fn relettered(tile: Tile, gems: [Tile], buried: Str) -> Tile {

@@ -6,7 +6,7 @@ import ./scoring {
   Find, are_credits, finds_of, only_words_are_listed, scored_tile_is_listed, total_of, words_of,
 }
 import ./turn { Boom, Turn, play, tiles_scored_by }
-import ./words { is_word }
+import ./words { WordList, is_word }
 
 pub type Puzzle {
   pub readonly start: Dune,
@@ -14,22 +14,26 @@ pub type Puzzle {
   pub readonly hand: List<Tile>,
   pub readonly order: Order,
   pub readonly buried: Text,
+  pub readonly list: WordList,
 }
-  claim is_quiet(@start)
+  claim is_quiet(@start, @list)
 
 // Nothing is about to topple or to boom.
-fn is_quiet(dune: Dune) -> Bool { dune.is_settled() and words_on(dune).is_empty() }
+fn is_quiet(dune: Dune, list: WordList) -> Bool {
+  dune.is_settled() and words_on(dune, list).is_empty()
+}
 
-pub fn Puzzle.of(start: Dune, hand: [Tile], order: Order, buried: Str) -> Puzzle? {
-  claim (result is not none) == is_quiet(start)
+pub fn Puzzle.of(start: Dune, hand: [Tile], order: Order, buried: Str, list: WordList) -> Puzzle? {
+  claim (result is not none) == is_quiet(start, list)
   claim if result is some(puzzle) {
     puzzle.start == start
       and puzzle.hand == hand
       and puzzle.order == order
       and puzzle.buried == buried
+      and puzzle.list == list
   }
 
-  if is_quiet(start) { Puzzle { start, hand, order, buried } } else { none }
+  if is_quiet(start, list) { Puzzle { start, hand, order, buried, list } } else { none }
 }
 
 // A drop, and all that comes of it.
@@ -46,7 +50,7 @@ pub type Game {
   booms: ProofOnly<List<Boom>>,
 }
   // Between drops, no stack is full and no word is left showing.
-  claim is_quiet(@dune)
+  claim is_quiet(@dune, @puzzle.list)
   // The tiles that the dune accounts for are just those that it began with and those that were
   // dropped.
   claim @drops.size <= @puzzle.hand.size
@@ -55,6 +59,8 @@ pub type Game {
   claim @dune.scored == @puzzle.start.scored + tiles_scored_by(@booms)
   claim @finds.map(find => find.text) == words_of(@booms)
   claim every find in @finds { find.is_buried == (find.text == @puzzle.buried) }
+  // Every word was judged by this puzzle's own list.
+  claim every boom in @booms { boom.list == @puzzle.list }
 
 pub fn Game.new(puzzle: Puzzle) -> Game {
   claim result.puzzle == puzzle and result.dune == puzzle.start
@@ -87,11 +93,14 @@ pub fn Game.preview(self, cell: Cell) -> Outcome? {
     outcome.turn.before == @dune and outcome.turn.cell == cell and outcome.turn.tile == @next_tile()
   }
 
-  // Its stacks topple in the order that's marked on this puzzle.
-  claim if result is some(outcome) { outcome.turn.order == @puzzle.order }
+  // Its stacks topple in the order that's marked on this puzzle, and its words are from its list.
+  claim if result is some(outcome) {
+    outcome.turn.order == @puzzle.order and outcome.turn.list == @puzzle.list
+  }
+
   claim if result is some(outcome) { are_credits(outcome.finds, outcome.turn, @puzzle.buried) }
 
-  turn = play(@dune, cell, try @next_tile(), @puzzle.order)
+  turn = play(@dune, cell, try @next_tile(), @puzzle.order, @puzzle.list)
   finds = finds_of(turn, @puzzle.buried)
   Outcome { turn, finds }
 }
@@ -125,9 +134,9 @@ pub proof fn nothing_is_scored_unseen(game: Game) {
       or any find in game.finds { find.text.chars.list().has(tile.letter) }
   }
 
-  claim every find in game.finds { is_word(find.text) }
+  claim every find in game.finds { is_word(find.text, game.puzzle.list) }
 
-  only_words_are_listed(game.booms)
+  only_words_are_listed(game.booms, game.puzzle.list)
   prove every tile in tiles_scored_by(game.booms) {
     any text in words_of(game.booms) { text.chars.list().has(tile.letter) }
   } by {

@@ -1,14 +1,16 @@
 import ./sketch { clockwise, dune_of, rows_of }
 
-fn puzzle_of(rows: [Str], hand: Str) -> Puzzle? {
+fn puzzle_of(rows: [Str], hand: Str, list: WordList = :original) -> Puzzle? {
   tiles = List.filled_by(hand.size, at => Tile { id: 1000 + at, letter: Char(hand[at]) })
-  Puzzle.of(dune_of(rows), tiles, clockwise, "OASIS")
+  Puzzle.of(dune_of(rows), tiles, clockwise, "OASIS", list)
 }
 
 test "a puzzle can't begin with a full stack or a word" {
   expect puzzle_of(["ABCD . . . ."], "X") is none
   expect puzzle_of(["C A T . ."], "X") is none
   expect puzzle_of(["C A . . ."], "X") is not none
+  expect puzzle_of(["F A R . ."], "X") is not none
+  expect puzzle_of(["F A R . ."], "X", list: :longer) is none
 }
 
 test "letters are dropped in turn until the hand is empty" {
@@ -25,4 +27,10 @@ test "a topple adds a point, the buried word has its bonus, and an echo counts d
   game = Game.replay(puzzle, [7])
   expect game.finds.map(find => "{find.text} {find.points}") == ["OASIS 161", "SUN 22"]
   expect game.score() == 183 and game.has_found_buried()
+}
+
+test "a puzzle's own list decides its words, and its echoes too" {
+  (list, words) = each((WordList.original, "BET"), (WordList.longer, "BETA GOO"))
+  puzzle = puzzle_of(["GB OE O A ."], "T", list: list) else panic("it's quiet")
+  expect Game.replay(puzzle, [2]).finds.map(find => copy find.text).join(" ") == words
 }

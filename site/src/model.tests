@@ -7,18 +7,28 @@ import ./game { Game, Puzzle }
 import ./goals { goals_met }
 import ./grid { Cell, Direction, Order }
 import ./sketch { dune_of, letters_of }
+import ./words { WordList }
 
 const word_file: Str = embed "words.txt"
 const dictionary = Set.of(word_file.words().list().map(word => Text(word)))
+
+const april_words: List<Text> = [
+  "AYE", "BETA", "FAR", "GAB", "GAY", "GOO", "LEE", "NUB", "SPAM", "SYNC",
+]
 
 data Credit { word: Text, round: Int, has_bonus: Bool, points: Int }
 
 type Model {
   stacks: List<Text>,
   buried: Text,
+  has_april_words: Bool,
   credits: List<Credit> = [],
   scored: Text = "",
   lost: Text = "",
+}
+
+fn Model.knows(self, word: Str) -> Bool {
+  dictionary.has(word) or (@has_april_words and april_words.has(word))
 }
 
 fn Model.lift(edit self, cell: Int) -> Text {
@@ -53,7 +63,7 @@ fn Model.boom(edit self, topples: Int, round: Int) {
     cells = List.filled_by(5, at => if line < 5 { line * 5 + at } else { at * 5 + line - 5 })
     tops = cells.map(cell => "{Char(@stacks[cell].bytes.last() else '.')}").join("")
     spans = [(0, 5, 60), (0, 4, 30), (1, 5, 30), (0, 3, 10), (1, 4, 10), (2, 5, 10)]
-    (from, to, base) = spans.first_where(span => dictionary.has(tops[span.0..span.1])) else continue
+    (from, to, base) = spans.first_where(span => @knows(tops[span.0..span.1])) else continue
     word = Text(tops[from..to])
     has_bonus = word == @buried
     points = (base + topples) * round + if has_bonus { 100 } else { 0 }
@@ -85,7 +95,12 @@ fn Model.stars(self, par: Int) -> List<Bool> {
 // Plays the drops in both versions, and compares them after each. Returns the words that boomed.
 fn compare(puzzle: Puzzle, drops: [Cell], par: Int) -> List<Credit> {
   var game = Game(puzzle)
-  var model = Model { stacks: puzzle.start.stacks.map(letters_of), buried: puzzle.buried }
+  var model = Model {
+    stacks: puzzle.start.stacks.map(letters_of),
+    buried: puzzle.buried,
+    has_april_words: puzzle.list == :longer,
+  }
+
   for at, cell in drops {
     outcome = game.drop(cell) else never
     model.stacks[cell].push_char(puzzle.hand[at].letter)
@@ -113,7 +128,7 @@ fn any_letters(edit rng: random.Rng, count: Int) -> Text {
   List.filled_by(count, _ => "{Char("AESTRPON"[rng.below(8)])}").join("")
 }
 
-fn any_puzzle(edit rng: random.Rng, drop_count: Int) -> Puzzle {
+fn any_puzzle(edit rng: random.Rng, drop_count: Int, list: WordList) -> Puzzle {
   var order = Direction.all.map(direction => direction)
   rng.shuffle(edit order)
   loop {
@@ -122,28 +137,30 @@ fn any_puzzle(edit rng: random.Rng, drop_count: Int) -> Puzzle {
     start = dune_of(rows.map(row => row[..]))
     letters = any_letters(edit rng, drop_count)
     hand = List.filled_by(drop_count, at => Tile { id: 1000 + at, letter: Char(letters[at]) })
-    return Puzzle.of(start, hand, [order[0], order[1], order[2], order[3]], "") else continue
+    return Puzzle.of(start, hand, [order[0], order[1], order[2], order[3]], "", list) else continue
   }
 }
 
 // A word that's picked blindly would seldom boom, so this buries one that the drops are known to
 // make.
-fn compare_random(seed: Int, drops: [Cell]) -> List<Credit> {
+fn compare_random(seed: Int, drops: [Cell], list: WordList) -> List<Credit> {
   var rng = random.new(seed)
-  puzzle = any_puzzle(edit rng, drops.size)
+  puzzle = any_puzzle(edit rng, drops.size, list)
   par = rng.below(300)
   buried = rng.choice(compare(puzzle, drops, par))?.word else return []
-  compare(Puzzle.of(puzzle.start, puzzle.hand, puzzle.order, buried) else never, drops, par)
+  compare(Puzzle.of(puzzle.start, puzzle.hand, puzzle.order, buried, list) else never, drops, par)
 }
 
-test "a game goes just as the plain version does" (seed: Int, drops: List<Cell>) {
-  _ = compare_random(seed, drops)
+test "a game goes just as the plain version does" (seed: Int, drops: List<Cell>, list: WordList) {
+  _ = compare_random(seed, drops, list)
 }
 
 test "so do games whose buried word comes as an echo, or comes twice" {
   cells: List<Cell> = List.filled_by(25, at => at * 7 % 25)
-  bonuses =
-    List.filled_by(100, seed => compare_random(seed, cells).filter(credit => credit.has_bonus))
+  bonuses = List.filled_by(
+    100,
+    seed => compare_random(seed, cells, :original).filter(credit => credit.has_bonus),
+  )
   expect bonuses.any(credits => credits.any(credit => credit.round > 2))
   expect bonuses.any(credits => credits.size > 1)
 }
@@ -161,4 +178,21 @@ test "so does a day's dune, on the fox's trail and off it" (
   credits = compare(dealt.puzzle, dealt.trail, dealt.par)
   expect credits.any(credit => credit.has_bonus) and credits.size >= 5
   expect credits.sum(credit => credit.points) == dealt.par
+}
+
+test "so does each first drop in March and April 2027, and only April's boom the new words" {
+  set_time_limit(180s)
+  var months = Set<Int>()
+  for offset in 59..120 {
+    day = first_day.plus_days(offset) else never
+    for stage in Stage.all {
+      dealt = deal(day, stage)
+      for cell in 0..25 {
+        credits = compare(dealt.puzzle, [cell], dealt.par)
+        if credits.any(credit => april_words.has(credit.word)) { months.add(day.month) }
+      }
+    }
+  }
+
+  expect months.size == 1 and months.has(4)
 }

@@ -1,7 +1,7 @@
 // Finds the words that a dune is showing. Rows read left to right, and columns top to bottom.
 import ./dune { Dune }
 import ./grid { Cell, Direction, column_of, row_of, side }
-import ./words { is_word, longest, shortest }
+import ./words { WordList, is_word, longest, shortest }
 
 pub type Axis = row | column
 
@@ -66,30 +66,30 @@ pub fn spelling(dune: Dune, line: Line, from: Int, to: Int) -> Text? {
   text
 }
 
-pub spec fn spells_word(dune: Dune, line: Line, from: Int, to: Int) -> Bool {
+pub spec fn spells_word(dune: Dune, line: Line, from: Int, to: Int, list: WordList) -> Bool {
   0 <= from
     and from + 3 <= to <= side
     and spelling(dune, line, from, to) is some(text)
-    and is_word(text)
+    and is_word(text, list)
 }
 
-pub spec fn shows_word(dune: Dune, line: Line) -> Bool {
+pub spec fn shows_word(dune: Dune, line: Line, list: WordList) -> Bool {
   any from in 0..side {
-    any to in 0..=side { spells_word(dune, line, from, to) }
+    any to in 0..=side { spells_word(dune, line, from, to, list) }
   }
 }
 
-pub spec fn Word.is_showing(self, dune: Dune) -> Bool {
-  spells_word(dune, @line, @from, @to) and spelling(dune, @line, @from, @to) == @text
+pub spec fn Word.is_showing(self, dune: Dune, list: WordList) -> Bool {
+  spells_word(dune, @line, @from, @to, list) and spelling(dune, @line, @from, @to) == @text
 }
 
 // The longest word in a line. If two are as long, it's the one that starts first.
-pub fn word_in(dune: Dune, line: Line) -> Word? {
-  claim (result is not none) == shows_word(dune, line)
+pub fn word_in(dune: Dune, line: Line, list: WordList) -> Word? {
+  claim (result is not none) == shows_word(dune, line, list)
   claim if result is some(word) {
-    word.line == line and word.is_showing(dune) and every from in 0..side {
+    word.line == line and word.is_showing(dune, list) and every from in 0..side {
       every to in 0..=side {
-        if spells_word(dune, line, from, to) {
+        if spells_word(dune, line, from, to, list) {
           to - from < word.to - word.from
             or (to - from == word.to - word.from and word.from <= from)
         }
@@ -100,7 +100,7 @@ pub fn word_in(dune: Dune, line: Line) -> Word? {
   for size in reverse shortest..=longest {
     for from in 0..=side - size {
       text = spelling(dune, line, from, from + size) else continue
-      if is_word(text) { return Word { text, line, from, to: from + size } }
+      if is_word(text, list) { return Word { text, line, from, to: from + size } }
     }
   }
 
@@ -108,10 +108,13 @@ pub fn word_in(dune: Dune, line: Line) -> Word? {
 }
 
 // One word for each line that shows any: first the rows, and then the columns.
-pub fn words_on(dune: Dune) -> List<Word> {
-  claim every word in result { word.is_showing(dune) and word_in(dune, word.line) == word }
+pub fn words_on(dune: Dune, list: WordList) -> List<Word> {
+  claim every word in result {
+    word.is_showing(dune, list) and word_in(dune, word.line, list) == word
+  }
+
   claim every line: Line {
-    if shows_word(dune, line) {
+    if shows_word(dune, line, list) {
       any word in result { word.line == line }
     }
   }
@@ -121,5 +124,5 @@ pub fn words_on(dune: Dune) -> List<Word> {
     every earlier in 0..later { result[earlier].line != result[later].line }
   }
 
-  lines.filter_map(line => word_in(dune, line))
+  lines.filter_map(line => word_in(dune, line, list))
 }

@@ -1,6 +1,8 @@
 import ./sketch { dune_of }
 
-fn read(rows: [Str]) -> List<Text> { words_on(dune_of(rows)).map(word => copy word.text) }
+fn read(rows: [Str]) -> List<Text> {
+  words_on(dune_of(rows), :original).map(word => copy word.text)
+}
 
 test "only the top letter of a stack counts" {
   expect read(["XC XA XT . ."]) == ["CAT"]
@@ -25,7 +27,7 @@ test "a line gives only its longest word, and the first of two that are as long"
 }
 
 test "a row and a column can share a letter" {
-  words = words_on(dune_of([". . . . .", ". C A T .", ". . . O .", ". . . P ."]))
+  words = words_on(dune_of([". . . . .", ". C A T .", ". . . O .", ". . . P ."]), :original)
   expect words == [
     Word { text: "CAT", line: Line { axis: :row, number: 1 }, from: 1, to: 4 },
     Word { text: "TOP", line: Line { axis: :column, number: 3 }, from: 1, to: 4 },

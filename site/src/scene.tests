@@ -3,7 +3,7 @@ import ./sketch { clockwise, dune_of }
 import ./turn { play }
 
 fn aim(rows: [Str], cell: Cell, order: Order = clockwise) -> Scene {
-  aimed(play(dune_of(rows), cell, Tile { id: -1, letter: 'T' }, order))
+  aimed(play(dune_of(rows), cell, Tile { id: -1, letter: 'T' }, order, :original))
 }
 
 test "each chip of a preview sits on the side that its letter would leave by" {

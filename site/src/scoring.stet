@@ -1,7 +1,7 @@
 // What a drop's words are worth.
 import ./dune { Tile }
 import ./turn { Boom, Turn, scored_tile_is_in_a_word, tiles_scored_by }
-import ./words { is_word }
+import ./words { WordList, is_word }
 
 pub const buried_bonus = 100
 
@@ -39,8 +39,9 @@ pub proof fn scored_tile_is_listed(booms: [Boom], tile: Tile) {
   }
 }
 
-pub proof fn only_words_are_listed(booms: [Boom]) {
-  claim every text in words_of(booms) { is_word(text) }
+pub proof fn only_words_are_listed(booms: [Boom], list: WordList) {
+  require every boom in booms { boom.list == list }
+  claim every text in words_of(booms) { is_word(text, list) }
 }
 
 // The round of each word in the first `count` booms.

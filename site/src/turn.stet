@@ -3,6 +3,7 @@ import ./dune { Dune, Stacks, Tile, is_landing, is_topple }
 import ./energy { energy }
 import ./grid { Cell, Order, cell_count }
 import ./reading { Word, words_on }
+import ./words { WordList }
 
 // The stacks that were full at the same moment. They topple in reading order.
 pub data Wave { before: Dune, cells: List<Cell>, after: Dune }
@@ -35,11 +36,12 @@ spec fn waves_lead(from: Dune, waves: [Wave], to: Dune) -> Bool {
 // The words that were showing at the same moment.
 pub type Boom {
   pub readonly before: Dune,
+  pub readonly list: WordList,
   pub readonly words: List<Word>,
   pub readonly after: Dune,
 }
   // Words are judged only after the avalanche ends.
-  claim @before.is_settled() and @words == words_on(@before) and not @words.is_empty()
+  claim @before.is_settled() and @words == words_on(@before, @list) and not @words.is_empty()
   claim is_blown_away(@before, @words, @after)
 
 // Every stack in a line that booms loses its top letter, and only one even where two lines cross.
@@ -100,6 +102,7 @@ pub type Turn {
   pub readonly cell: Cell,
   pub readonly tile: Tile,
   pub readonly order: Order,
+  pub readonly list: WordList,
   pub readonly waves: List<Wave>,
   pub readonly booms: List<Boom>,
   pub readonly after: Dune,
@@ -114,7 +117,8 @@ pub type Turn {
   claim every wave in @waves { wave.follows(@order) }
   // The booms lead on from there, until nothing is left to topple or to boom.
   claim booms_lead(judged_dune(@booms, @after), @booms, @after)
-  claim @after.is_settled() and words_on(@after).is_empty()
+  claim every boom in @booms { boom.list == @list }
+  claim @after.is_settled() and words_on(@after, @list).is_empty()
   // The letters that a drop scores are just those of its booms' words.
   claim @after.scored == @before.scored + tiles_scored_by(@booms)
   claim @after.dealt == @before.dealt + [@tile]
@@ -147,21 +151,21 @@ pub fn Turn.settled(self) -> Dune {
 
 // The words that the settled dune shows, which leaves out any echoes.
 pub fn Turn.first_words(self) -> List<Word> {
-  claim result == words_on(@settled())
+  claim result == words_on(@settled(), @list)
 
   @booms.first()?.words else []
 }
 
-pub fn play(before: Dune, cell: Cell, tile: Tile, order: Order) -> Turn {
+pub fn play(before: Dune, cell: Cell, tile: Tile, order: Order, list: WordList) -> Turn {
   claim terminates
   claim result.before == before and result.cell == cell and result.tile == tile
-  claim result.order == order
+  claim result.order == order and result.list == list
 
   var after = before
   after.add(cell, tile)
   waves = avalanche(edit after, order)
-  booms = boom_until_quiet(edit after)
-  Turn { before, cell, tile, order, waves, booms, after }
+  booms = boom_until_quiet(edit after, list)
+  Turn { before, cell, tile, order, list, waves, booms, after }
 }
 
 fn avalanche(edit dune: Dune, order: Order) -> List<Wave> {
@@ -208,11 +212,12 @@ fn topple_full_stacks(edit dune: Dune, order: Order) -> Wave {
 }
 
 // Blowing a line away uncovers new letters, so one boom can set off another.
-fn boom_until_quiet(edit dune: Dune) -> List<Boom> {
+fn boom_until_quiet(edit dune: Dune, list: WordList) -> List<Boom> {
   proved require dune.is_settled()
   claim terminates
-  claim dune.is_settled() and words_on(dune).is_empty() and dune.dealt == old dune.dealt
+  claim dune.is_settled() and words_on(dune, list).is_empty() and dune.dealt == old dune.dealt
   claim booms_lead(old dune, result, dune)
+  claim every boom in result { boom.list == list }
   claim dune.scored == old dune.scored + tiles_scored_by(result)
 
   var booms = List<Boom>()
@@ -221,16 +226,16 @@ fn boom_until_quiet(edit dune: Dune) -> List<Boom> {
     invariant booms_lead(old dune, booms, dune)
     invariant dune.scored == old dune.scored + tiles_scored_by(booms)
 
-    words = words_on(dune)
+    words = words_on(dune, list)
     if words.is_empty() { return booms }
     before = copy dune
-    blow_away(edit dune, words)
-    booms.push(Boom { before, words, after: dune })
+    blow_away(edit dune, words, list)
+    booms.push(Boom { before, list, words, after: dune })
   }
 }
 
-fn blow_away(edit dune: Dune, words: [Word]) {
-  proved require dune.is_settled() and words == words_on(dune) and not words.is_empty()
+fn blow_away(edit dune: Dune, words: [Word], list: WordList) {
+  proved require dune.is_settled() and words == words_on(dune, list) and not words.is_empty()
   claim is_blown_away(old dune, words, dune)
   claim dune.tile_count() < old dune.tile_count()
 

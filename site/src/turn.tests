@@ -2,7 +2,7 @@ import ./grid { Direction }
 import ./sketch { clockwise, dune_of, letters_of, rows_of }
 
 fn drop(rows: [Str], cell: Cell, letter: Char) -> Turn {
-  play(dune_of(rows), cell, Tile { id: -1, letter }, clockwise)
+  play(dune_of(rows), cell, Tile { id: -1, letter }, clockwise, :original)
 }
 
 fn heard(turn: Turn) -> List<Text> {
@@ -23,7 +23,7 @@ test "one topple sets off the next" {
 test "a word that shows only in the middle of an avalanche doesn't count" {
   // The first topple puts the A of CAT on a stack of three, which then topples too.
   turn = drop(["C ZZZ T . .", ". QQQ . . ."], 6, 'A')
-  expect words_on(turn.waves[0].after).map(word => copy word.text) == ["CAT"]
+  expect words_on(turn.waves[0].after, turn.list).map(word => copy word.text) == ["CAT"]
   expect turn.booms.is_empty() and turn.after.scored.is_empty()
 }
 

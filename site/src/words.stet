@@ -1,9 +1,16 @@
-// The built-in list: everyday English words of three to five letters, with plurals and no names.
+// The built-in lists: everyday English words of three to five letters, with plurals and no names.
 
 pub const shortest = 3
 pub const longest = 5
 
+// A dune keeps the list that it was dealt with, so new words make a new list.
+pub type WordList = original | longer
+
 const source: Str = embed "words.txt"
+
+const additions: List<Text> = [
+  "AYE", "BETA", "FAR", "GAB", "GAY", "GOO", "LEE", "NUB", "SPAM", "SYNC",
+]
 
 // In alphabetical order, so that a word can be found by halving.
 type Dictionary { words: List<Text> }
@@ -23,22 +30,30 @@ fn Dictionary.has(self, text: Str) -> Bool {
   @words.get(@words.partition_point(word => word < text)) == text
 }
 
-const dictionary = Dictionary(source.words().list().map(word => Text(word)))
+const original = Dictionary(source.words().list().map(word => Text(word)))
+const longer = Dictionary(original.words + additions)
 
-pub fn is_word(text: Str) -> Bool {
-  claim result == dictionary.words.has(text)
+pub fn is_word(text: Str, list: WordList) -> Bool {
+  claim result == (original.words.has(text) or (list == :longer and additions.has(text)))
 
-  dictionary.has(text)
+  match list {
+    :original => original.has(text)
+    :longer => longer.has(text)
+  }
 }
 
 test "every entry is three to five capitals, comes once, and can be found" {
-  for word in source.words() {
+  for word in source.words().list().map(entry => Text(entry)) + additions {
     expect shortest <= word.size <= longest and word.bytes.all(letter => letter is 'A'..='Z')
-    expect is_word(word)
+    expect is_word(word, :longer) and is_word(word, :original) == not additions.has(word)
   }
 
-  expect Set.of(dictionary.words).size == dictionary.words.size
+  expect Set.of(longer.words).size == longer.words.size
 }
 
-expect is_word("SAND") and is_word("DUNES") and is_word("ZOO")
-expect not is_word("SAN") and not is_word("AT") and not is_word("") and not is_word("ZZZZZ")
+test "a list has whole words, and nothing else" {
+  for list in WordList.all {
+    for text in ["SAND", "DUNES", "ZOO"] { expect is_word(text, list) }
+    for text in ["SAN", "AT", "", "ZZZZZ"] { expect not is_word(text, list) }
+  }
+}
