@@ -30,25 +30,22 @@ fn Dictionary.has(self, text: Str) -> Bool {
   @words.get(@words.partition_point(word => word < text)) == text
 }
 
-const original = Dictionary(source.words().list().map(word => Text(word)))
-const longer = Dictionary(original.words + additions)
+const dictionary = Dictionary(source.words().list().map(word => Text(word)))
 
 pub fn is_word(text: Str, list: WordList) -> Bool {
-  claim result == (original.words.has(text) or (list == :longer and additions.has(text)))
+  claim result == (dictionary.words.has(text) or (list == :longer and additions.has(text)))
 
-  match list {
-    :original => original.has(text)
-    :longer => longer.has(text)
-  }
+  dictionary.has(text) or (list == :longer and additions.has(text))
 }
 
 test "every entry is three to five capitals, comes once, and can be found" {
-  for word in source.words().list().map(entry => Text(entry)) + additions {
+  entries = source.words().list().map(word => Text(word)) + additions
+  for word in entries {
     expect shortest <= word.size <= longest and word.bytes.all(letter => letter is 'A'..='Z')
     expect is_word(word, :longer) and is_word(word, :original) == not additions.has(word)
   }
 
-  expect Set.of(longer.words).size == longer.words.size
+  expect Set.of(entries).size == entries.size
 }
 
 test "a list has whole words, and nothing else" {
