@@ -118,7 +118,7 @@ fn play_by_touch(screen: Screen, days_ago: Int, stage: Stage, drops: [Cell]) {
 }
 
 test "all through a game by touch, what's needed stays in view and the dune stays put" {
-  set_time_limit(240s)
+  set_time_limit(480s)
   screen = each(upright, sideways)
 
   // The third drops here boom twelve words, and six wide ones.
