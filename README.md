@@ -32,6 +32,19 @@ A dune has three stars: one for booming its buried word, one for booming five wo
 - The day changes at your own midnight, and a game that's open stays open. If the clock is set back to before its day, Previous day and Today both open today, and the later days' progress is kept for when they come.
 - If one dune's saved record is damaged, only that dune starts afresh. If the save can't be read at all, they all do. The page says nothing of it, but keeps the old text in storage, as "progress.replaced" or "progress.unread". A browser that's killed can lose its last minute of play.
 
+## The best game, replays and challenges
+
+- Each dune keeps the drops that made its Best, finished or not, up to the last one that scored. Only a higher score replaces them, from any tab.
+- Where a save has a Best without drops that score it, Best stays, and the first game to equal or beat it is kept, counting the one under way. If that one already beats it, Best rises and the game is kept at the next drop, Undo or Reset, since opening a save never changes its Best. Until there's a best game, nothing is offered to watch or send.
+- Watch best opens a replay on the fresh dune. Next drop plays one drop out, and Back takes one back at once. Close or Escape returns to your game, and opening another dune or day closes it too.
+- In a replay, the dune, letters, score, words, clue and letter totals are the replay's, while Best and the stars are still yours. The mirage previews the next drop, and there's no result card. A click on a stack only skips to a drop's end, and Undo, Reset and Hint do nothing. A hint that was up is hidden until you close it. Another tab's play doesn't alter it.
+- In your own replay, after at least one drop, Play from here makes the drops so far your game, counting one that's still playing out. That ends any offer to undo a Reset, and any hint. Just watching ends neither.
+- Challenge a friend, on the result card and in your own replay, copies a line such as "Beat my 339 on The Booming Dune No. 60, Dawn: ADDRESS?game=60-dawn-xmaxg". It's for the best game at that moment, even if another tab has bettered the one that you're watching. ADDRESS is the page's, without its query or fragment, and the letters a to y name the cells in reading order. On a marked dune, " (with hints)" follows the score.
+- A link opens its day and dune, with your own game as you left it. The friend's score is worked out from the link's drops, shows on that dune alone, and is compared on the result card with the game that the card shows. It isn't saved, but a reload opens the link again.
+- Watching a friend's game replays all of the link's drops, and marks the dune as a hint does, so it's free with three stars.
+- A link's game is a day's number with no sign or leading zero, a dune and one to five cells, in lower case. Any other gets "That link doesn't hold a game.", and one for a day after today gets "That dune hasn't come yet." Either way, today opens as usual. Other parts of the query are ignored.
+- Watching a replay or opening a link never changes your drops, Best, best game, stars or streak.
+
 ## What's proved
 
 These hold for every dune and every drop, with either word list. The proofs are about the rules, and not about what the page draws. They say nothing about a call that panics or never returns.
