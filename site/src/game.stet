@@ -80,6 +80,19 @@ pub fn Game.replay(puzzle: Puzzle, drops: [Cell]) -> Game {
 
 pub fn Game.score(self) -> Int { total_of(@finds) }
 
+pub fn score_of(puzzle: Puzzle, drops: [Cell]) -> Int { Game.replay(puzzle, drops).score() }
+
+// Leaves out the drops at the end that scored nothing.
+pub fn up_to_last_score(puzzle: Puzzle, drops: [Cell]) -> List<Cell> {
+  claim result.is_prefix_of(drops) and score_of(puzzle, result) == score_of(puzzle, drops)
+  claim result.is_empty() or score_of(puzzle, result[..result.size - 1]) != score_of(puzzle, drops)
+
+  score = score_of(puzzle, drops)
+  var count = drops.size
+  while count > 0 and score_of(puzzle, drops[..count - 1]) == score { count -= 1 }
+  drops[..count]
+}
+
 pub fn Game.next_tile(self) -> Tile? { @puzzle.hand.get(@drops.size) }
 
 pub fn Game.is_over(self) -> Bool { @drops.size == @puzzle.hand.size }

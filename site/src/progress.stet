@@ -2,6 +2,7 @@
 import json { Json }
 import time { Date }
 import ./day { Stage }
+import ./game { Puzzle, score_of, up_to_last_score }
 import ./goals { Goal }
 import ./grid { Cell }
 
@@ -11,22 +12,44 @@ pub data Record is Json {
   best: u32 = 0,
   stars: List<Goal> = [],
   had_hint: Bool = false,
+  // An older save has none, and nothing says that these score `best`. So read them by `best_game`.
+  best_drops: List<Cell>? = none,
 }
 
 pub fn Record.star_count(self) -> Int { Goal.all.count(goal => @stars.has(goal)) }
 
-pub fn Record.update(edit self, drops: [Cell], score: u32, met: [Goal]) {
+// The drops that made the best score, up to the last one that scored. If those that were kept don't
+// make it, the try that's under way may.
+pub fn Record.best_game(self, puzzle: Puzzle) -> List<Cell>? {
+  claim if result is some(drops) { score_of(puzzle, drops) == @best and not drops.is_empty() }
+
+  if @best == 0 { return none }
+  if @best_drops is some(kept) and score_of(puzzle, kept) == @best {
+    return up_to_last_score(puzzle, kept)
+  }
+
+  if score_of(puzzle, @drops) == @best { up_to_last_score(puzzle, @drops) } else { none }
+}
+
+pub fn Record.update(edit self, puzzle: Puzzle, drops: [Cell], met: [Goal]) {
   claim @drops == drops and @had_hint == old @had_hint
 
   // Undo, Reset or a worse try never takes away a star or a best score.
-  claim @best == max(old @best, score)
+  claim @best == max(old @best, max(score_of(puzzle, old @drops), score_of(puzzle, drops)))
   claim every goal: Goal {
     @stars.has(goal) == ((old @stars).has(goal) or met.has(goal))
   }
 
+  // In an older save, the try that's about to be replaced may be the only copy of the best game.
+  @keep_if_best(puzzle)
   @drops = drops
-  @best = max(@best, score)
+  @keep_if_best(puzzle)
   @stars = Goal.all.filter(goal => @stars.has(goal) or met.has(goal))
+}
+
+fn Record.keep_if_best(edit self, puzzle: Puzzle) {
+  @best = max(@best, u32(score_of(puzzle, @drops)))
+  @best_drops = @best_game(puzzle)
 }
 
 // Whether nothing has been played since `earlier` was reset. A hint isn't play.

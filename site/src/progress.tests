@@ -1,5 +1,7 @@
 import json
 import ./day { first_day }
+import ./deal { deal }
+import ./game { Game }
 
 test "each dune has its own record, on days whose numbers look alike" {
   dates = ["2027-01-11", "2027-11-01", "2027-01-01", "2027-11-11", "2028-01-11", "2127-01-11"]
@@ -7,7 +9,7 @@ test "each dune has its own record, on days whose numbers look alike" {
   var progress = Progress {}
   for number, (day, stage) in dunes {
     expect progress.record(day, stage) == Record {}
-    progress.change(day, stage, record => record.update([number], u32(number), []))
+    progress.change(day, stage, record => record = Record { drops: [number], best: u32(number) })
   }
 
   for number, (day, stage) in dunes {
@@ -52,3 +54,59 @@ test "every sound record is read back, whatever has become of the others" (
 // The slot sets aside a text that can't be read at all.
 expect read_progress(`{"records":{"2027-01-01 noon":{"dro`) is none
 expect read_progress(`{"records":7}`) is none and read_progress("") is none
+
+fn dawn() -> Puzzle { deal(Date { year: 2027, month: 3, day: 1 }, :dawn).puzzle }
+
+// Starts afresh, and saves after each drop, as the page does.
+fn Record.try_again(edit self, puzzle: Puzzle, drops: [Cell]) {
+  for count in 0..=drops.size { @update(puzzle, drops[..count], []) }
+}
+
+test "the best game ends at its last score, and only a higher score replaces it" {
+  puzzle = dawn()
+  var record = Record {}
+  record.try_again(puzzle, [5])
+  expect record.best_game(puzzle) is none
+  record.try_again(puzzle, [23, 12, 24, 24, 20])
+  expect record.best == 319 and record.best_game(puzzle) == [23, 12]
+  for drops in [[23, 12, 0, 23, 6], [23, 12, 1, 23, 6], [5, 5, 0, 1, 2]] {
+    record.try_again(puzzle, drops.map(cell => Cell(cell)))
+    expect record.best == 339 and record.best_game(puzzle) == [23, 12, 0, 23, 6]
+  }
+}
+
+test "a Best without drops that score it stays, until a game equals it" {
+  puzzle = dawn()
+  var record = Record { drops: [23, 12], best: 339, best_drops: each(none, [23], []) }
+  expect record.best_game(puzzle) is none
+  record.try_again(puzzle, [23, 12, 1, 23])
+  expect record.best == 339 and record.best_game(puzzle) is none
+  record.try_again(puzzle, [23, 12, 1, 23, 6])
+  expect record.best == 339 and record.best_game(puzzle) == [23, 12, 1, 23, 6]
+}
+
+test "the game that's under way in an older save is kept, if it equals or beats the Best" {
+  puzzle = dawn()
+  best: u32 = each(319, 186)
+  var record = Record { drops: [23, 12, 24], best }
+  expect record.best_game(puzzle) == if best == 319 { [23, 12] } else { none }
+  record.update(puzzle, [], [])
+  expect record.best == 319 and record.best_game(puzzle) == [23, 12]
+}
+
+test "after any tries, the best game is the earliest to reach the top score, and stops there" (
+  tries: [[Cell; 5]; 4],
+  old_best: u8,
+) {
+  puzzle = dawn()
+  var record = Record { best: old_best }, seen = List<Game>()
+  for drops in tries {
+    for count in 0..=5 {
+      record.update(puzzle, drops[..count], [])
+      seen.push(Game.replay(puzzle, drops[..count]))
+      top = max(Int(old_best), seen.map(game => game.score()).max() else never)
+      expect record.best == top
+      expect record.best_game(puzzle) == seen.first_where(game => 0 < game.score() == top)?.drops
+    }
+  }
+}

@@ -33,9 +33,9 @@ test "a streak counts back across a month's end, and stops at a day with no star
   var progress = Progress {}
   for (days_ago, stage) in [(0, Stage.dusk), (1, Stage.dawn), (3, Stage.dawn)] {
     day = today.plus_days(-days_ago) else never
-    progress.change(day, stage, record => record.update([], 10, [:words]))
+    progress.change(day, stage, record => record.stars = [:words])
   }
 
-  progress.change(today.plus_days(-2) else never, :dawn, record => record.update([1], 10, []))
+  progress.change(today.plus_days(-2) else never, :dawn, record => record.best = 10)
   expect streak(progress, today) == 2 and streak(Progress {}, today) == 0
 }

@@ -106,9 +106,8 @@ fn go_back_to(drops: [Cell]) {
 
 fn save(played: Game) {
   (on_day, at_stage, met) = (@day, @stage, goals_met(played.finds, @dealt.par))
-  score = u32(played.score())
   @saved.change(
-    it => it.change(on_day, at_stage, record => record.update(played.drops, score, met))
+    it => it.change(on_day, at_stage, record => record.update(played.puzzle, played.drops, met))
   )
 }
 

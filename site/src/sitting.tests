@@ -51,6 +51,7 @@ fn Diary.drop(edit self, seat: Seat, onto: Cell) {
   record.drops.push(onto)
   dealt = deal(seat.day, seat.stage)
   game = Game.replay(dealt.puzzle, record.drops)
+  if game.score() > record.best { record.best_drops = record.drops }
   record.best = max(record.best, u32(game.score()))
   record.stars =
     Goal.all.filter(goal => record.stars.has(goal) or goal.is_met(game.finds, dealt.par))
