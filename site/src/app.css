@@ -49,7 +49,7 @@
 
   .middle {
     justify-self: center;
-    width: min(100% + 1rem, max(100svh - 22rem, 18rem));
+    width: min(100% + 1rem, max(100svh - 23.1rem, 18rem));
   }
 }
 

@@ -36,10 +36,12 @@ pub view Board() {
       aria-hidden="true"
     ></canvas>
     <Cells/>
-    if session.game.drops.is_empty() and session.aim is none {
-      <p class="welcome">"Drop a letter anywhere. Stacks of four topple, and words boom."</p>
+    if session.replay is none {
+      if session.game.drops.is_empty() and session.aim is none {
+        <p class="welcome">"Drop a letter anywhere. Stacks of four topple, and words boom."</p>
+      }
+      if session.game.is_over() and playback.act is none { <Finish/> }
     }
-    if session.game.is_over() and playback.act is none { <Finish/> }
   </div>
 }
 
@@ -84,6 +86,13 @@ view Cells() {
       </button>
     }
   </div>
+}
+
+// For a button that's about to go. For someone who pressed it with a key, which counts no clicks,
+// the aim goes with the focus.
+pub fn return_to_dune(event: PointerEvent) {
+  Window.focus("cell-{middle}")
+  if event.click_count == 0 { session.aim_at(middle) } else { session.stop_aiming() }
 }
 
 fn is_mouse(event: PointerEvent) -> Bool { not event.touch and not event.pen }

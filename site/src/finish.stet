@@ -1,8 +1,8 @@
 // The card that lies over the dune once the last letter has been played out.
 import icons { Icon }
 import widgets/toasts
+import ./board { return_to_dune }
 import ./calendar
-import ./grid { middle }
 import ./report { share_text, streak }
 import ./session
 import ./stars { StarRow }
@@ -46,13 +46,6 @@ fn verdict(score: Int, par: Int) -> Text {
 }
 
 view Onward() {
-  // The button that was pressed is about to go, so the focus goes back to the dune. For someone
-  // who pressed it with a key, which counts no clicks, the aim goes with the focus.
-  fn return_to_dune(event: PointerEvent) {
-    Window.focus("cell-{middle}")
-    if event.click_count == 0 { session.aim_at(middle) } else { session.stop_aiming() }
-  }
-
   <div class="onward">
     if session.stage.next() is some(next) {
       <button

@@ -1,15 +1,8 @@
-import test_tabs { BrowserTab, css, open_blank_tab, wait }
+import test_tabs { BrowserTab, css, wait }
 import ./grid { name_of }
-import ./player { cell, drop_on, stack_at }
+import ./player { cell, drop_on, resume, stack_at }
 
 with test_tabs
-
-fn resume(records: Str) -> BrowserTab {
-  tab = open_blank_tab()
-  tab.store(:local, "progress", "\{\"records\":\{{records}}}")
-  tab.visit("/")
-  tab
-}
 
 fn card(tab: BrowserTab) -> List<Text> { tab.texts(css(".finish :is(h2, strong, p)")) }
 

@@ -5,13 +5,15 @@ import ./deal { hand_size }
 import ./scoring { base_points, buried_bonus }
 import ./session
 import ./sound
+import ./watching { close_replay }
 
-type Shortcut = undo | reset | hint | sound | help
+type Shortcut = undo | reset | hint | close_replay | sound | help
 
 const commands: List<Command<Shortcut>> = [
   Command { id: :undo, label: "Undo", keys: "u" },
   Command { id: :reset, label: "Reset", keys: "r" },
   Command { id: :hint, label: "Hint", keys: "h" },
+  Command { id: :close_replay, label: "Close a replay", keys: "escape" },
   Command { id: :sound, label: "Sound on or off", keys: "m" },
   Command { id: :help, label: "How to play", keys: "?" },
 ]
@@ -26,6 +28,7 @@ pub fn hear_key(event: KeyEvent) {
     :undo => session.undo()
     :reset => session.start_over()
     :hint => session.ask_for_hint()
+    :close_replay => close_replay()
     :sound => sound.toggle()
     :help => open()
   }

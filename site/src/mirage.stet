@@ -35,7 +35,9 @@ pub view Mirage() {
         <Forecast outcome={outcome}/>
       } else {
         <h2>"Mirage"</h2>
-        if session.game.is_over() {
+        if session.replay is some(replay) {
+          <p>if replay.next_cell() is none { "That's the replay's last drop." } else { "The replay's next drop will show here." }</p>
+        } else if session.game.is_over() {
           <p>"Undo a drop to try another way."</p>
         } else {
           <p>

@@ -3,7 +3,7 @@ import test_tabs { BoundingBox, BrowserTab, css, open_blank_tab }
 import time { Date }
 import ./day { Stage }
 import ./deal { deal }
-import ./game { Game }
+import ./game { Game, score_of }
 import ./grid { Cell, name_of }
 import ./player { cell, open_dune }
 import ./scoring { Find }
@@ -127,6 +127,35 @@ test "all through a game by touch, what's needed stays in view and the dune stay
 
   // This one keeps its gems, and so its longest clue.
   play_by_touch(screen, 0, :dawn, [5, 10, 11, 13, 24])
+}
+
+const needed_for_a_replay: List<Text> = [
+  ".cells",
+  ".score > *",
+  ".mirage :is(.summary, li)",
+  ".replay :is(p, button)",
+]
+
+test "a replay shows its dune, score, preview and buttons together, and the dune stays put" {
+  set_time_limit(120s)
+  screen = each(upright, sideways)
+
+  // The third drop booms twelve words.
+  day = Date { year: 2027, month: 2, day: 13 }
+  best = score_of(deal(day, :noon).puzzle, [16, 19, 5])
+  tab = open_phone(screen, records: "\"{day} noon\":\{\"drops\":[16,19,5],\"best\":{best}}")
+  for _ in 0..16 { tab.tap("Previous day") }
+  place = tab.bounding_box(css(".cells"))
+  tab.tap("Watch best")
+  for _ in 0..3 {
+    expect tab.count(css(".mirage .summary")) == 1 and tab.count(css(".again")) == 0
+    expect out_of_view(tab, screen, needed_for_a_replay) == []
+    expect tab.bounding_box(css(".cells")) == place
+    tab.tap("Next drop")
+    tab.tap(cell("C3"))
+  }
+
+  expect tab.texts(css(".score strong")) == ["{best}"]
 }
 
 test "the longest clue doesn't push the dune down" {

@@ -1,5 +1,5 @@
 // Helpers for page tests. Their clock starts on March 1, 2027, whose dawn dune is in deal.tests.
-import test_tabs { BrowserTab, becomes_true, css }
+import test_tabs { BrowserTab, becomes_true, css, open_blank_tab }
 import ./layout { Point, canvas_size }
 
 // The button over a cell such as "D5".
@@ -30,4 +30,22 @@ pub fn open_dune(tab: BrowserTab, stage: Str) {
 
 pub fn stars_on_tabs(tab: BrowserTab) -> List<Int> {
   List.filled_by(3, at => tab.count(css("[role=tab]:nth-child({at + 1}) .earned")))
+}
+
+pub const the_339: Str = "D5 C3 A1 D5 B2"
+
+// Makes each of these drops, with a second click that skips to its end.
+pub fn play(tab: BrowserTab, names: Str) {
+  for name in names.words() { tab.double_click(cell(name)) }
+}
+
+// As in "186, Best 319".
+pub fn score(tab: BrowserTab) -> Text { tab.texts(css(".score strong, .score small")).join(", ") }
+
+// Opens the page with these records saved.
+pub fn resume(records: Str, address: Str = "/") -> BrowserTab {
+  tab = open_blank_tab()
+  tab.store(:local, "progress", "\{\"records\":\{{records}}}")
+  tab.visit(address)
+  tab
 }

@@ -11,6 +11,7 @@ import ./grid { Cell }
 import ./hints { hint_for }
 import ./playback
 import ./progress { Progress, Record, read_progress }
+import ./replay { Replay }
 
 live saved = storage.slot(
   "progress",
@@ -21,7 +22,7 @@ live saved = storage.slot(
 
 fn follow_other_tab() {
   // What's being played out here may no longer lead to the saved game.
-  playback.skip()
+  if @replay is none { playback.skip() }
   if @before_reset is some(earlier) and not @saved.value.record(@day, @stage).is_reset_of(earlier) {
     @before_reset = none
   }
@@ -34,18 +35,30 @@ pub var stage = @saved.value.latest_stage(@day)
 pub data Aim { cell: Cell, is_tapped: Bool = false }
 pub var aim: Aim? = none
 
-pub live dealt = deal(@day, @stage)
-pub live game = Game.replay(@dealt.puzzle, @saved.value.record(@day, @stage).drops)
+// While a replay is open, `game` is the replay's, and the player's own waits in the save.
+pub var replay: Replay? = none
 
-pub live preview = if playback.act is none and @aim is some(aim) {
-  @game.preview(aim.cell)
+pub live dealt = deal(@day, @stage)
+
+pub live game =
+  Game.replay(@dealt.puzzle, @replay?.drops_so_far() else @saved.value.record(@day, @stage).drops)
+
+live previewed_cell = if @replay is some(replay) { replay.next_cell() } else { @aim?.cell }
+
+pub live preview = if playback.act is none and @previewed_cell is some(cell) {
+  @game.preview(cell)
 } else {
   none
 }
 
 // A hint stays up through any Undo that it asks for, until the next drop.
 var is_hinting = false
-pub live hint = if @is_hinting { hint_for(@dealt.trail, @game.drops) } else { none }
+
+pub live hint = if @is_hinting and @replay is none {
+  hint_for(@dealt.trail, @game.drops)
+} else {
+  none
+}
 
 // The open dune's record as it was before a Reset, for as long as Undo can bring its drops back.
 var before_reset: Record? = none
@@ -53,8 +66,10 @@ pub live can_undo = @before_reset is not none or not @game.drops.is_empty()
 
 // The panels keep pace with the playback, so that they don't give away how a drop ends.
 var progress_before_drop = Progress {}
-pub live shown_progress = if playback.act is none { @saved.value } else { @progress_before_drop }
+live is_own_drop_playing = playback.act is not none and @replay is none
+pub live shown_progress = if @is_own_drop_playing { @progress_before_drop } else { @saved.value }
 pub live shown_record = @shown_progress.record(@day, @stage)
+pub live shown_best_game = @shown_record.best_game(@dealt.puzzle)
 pub live shown_dune = playback.act?.before else @game.dune
 pub live shown_drop_count = @game.drops.size - if playback.act is none { 0 } else { 1 }
 pub live shown_finds = @game.finds[..@game.finds.size - (playback.act?.words_to_come else 0)]
@@ -66,7 +81,7 @@ pub fn stop_aiming() { @aim = none }
 // A letter is only ever dropped on the cell whose preview is showing. So a press elsewhere only
 // aims, and one while a drop is playing out only skips to its end.
 pub fn press(cell: Cell) {
-  if playback.act is not none {
+  if playback.act is not none or @replay is not none {
     playback.skip()
   } else if @aim is some(aim) and aim.cell == cell {
     drop(cell)
@@ -87,6 +102,7 @@ fn drop(cell: Cell) {
 }
 
 pub fn undo() {
+  if @replay is not none { return }
   if @before_reset.take() is some(earlier) {
     go_back_to(earlier.drops)
   } else {
@@ -95,6 +111,7 @@ pub fn undo() {
 }
 
 pub fn start_over() {
+  if @replay is not none { return }
   if not @game.drops.is_empty() { @before_reset = @saved.value.record(@day, @stage) }
   go_back_to([])
 }
@@ -112,6 +129,7 @@ fn save(played: Game) {
 }
 
 pub fn ask_for_hint() {
+  if @replay is not none { return }
   playback.skip()
   if hint_for(@dealt.trail, @game.drops) is none { return }
   @is_hinting = true
@@ -119,18 +137,58 @@ pub fn ask_for_hint() {
   @saved.change(it => it.change(on_day, at_stage, record => record.note_hint()))
 }
 
+pub fn watch_best() {
+  // A drop that's still playing out may have made a better game than the one that's shown.
+  drops = @saved.value.record(@day, @stage).best_game(@dealt.puzzle) else return
+  watch(Replay(drops, true))
+}
+
+fn watch(chosen: Replay) {
+  playback.skip()
+  stop_aiming()
+  @replay = chosen
+}
+
+pub fn step_on() {
+  outcome = @game.preview(@replay?.next_cell() else return) else return
+  if edit @replay is some(replay) { replay.step_on() }
+  playback.perform(acts_of(outcome))
+}
+
+pub fn step_back() {
+  playback.skip()
+  if edit @replay is some(replay) { replay.step_back() }
+}
+
+pub fn stop_watching() {
+  playback.skip()
+  @replay = none
+}
+
+pub fn play_from_here() {
+  watched = @replay.take() else return
+  @is_hinting = false
+  @before_reset = none
+  go_back_to(watched.drops_so_far())
+}
+
 pub fn open_stage(chosen: Stage) {
   playback.skip()
   stop_aiming()
   @is_hinting = false
-  if chosen != @stage { @before_reset = none }
+  if chosen != @stage { leave_dune() }
   @stage = chosen
 }
 
 // Any day can be played, from the first to today.
 pub fn open_day(chosen: Date) {
   if not (first_day <= chosen <= calendar.today) { return }
-  @before_reset = none
+  leave_dune()
   @day = chosen
   open_stage(@saved.value.latest_stage(chosen))
+}
+
+fn leave_dune() {
+  @before_reset = none
+  @replay = none
 }

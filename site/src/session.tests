@@ -1,13 +1,11 @@
 import test_tabs { BrowserTab, css, open_blank_tab, open_tab, wait }
-import ./player { cell, drop_on, is_playing, open_dune, stack_at, stars_on_tabs }
+import ./player { cell, drop_on, is_playing, open_dune, score, stack_at, stars_on_tabs }
 
 with test_tabs
 
 fn earned(tab: BrowserTab) -> List<Bool> {
   List.filled_by(3, at => tab.count(css(".goals li:nth-child({at + 1}) .earned")) == 1)
 }
-
-fn score(tab: BrowserTab) -> Text { tab.texts(css(".score strong, .score small")).join(", ") }
 
 test "the goals are stated, and each earns its own star, but not before it's been seen" {
   set_time_limit(120s)

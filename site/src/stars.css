@@ -5,13 +5,11 @@
   padding-bottom: 0.6rem;
 }
 
-.score h2 {
-  grid-column: 1 / -1;
-  margin: 0;
-}
+.score h2 { margin: 0; }
 
-.score strong { font: 700 2.8rem/1.1 var(--font-heading); font-variant-numeric: lining-nums; }
-.score small { text-align: right; }
+.score strong { grid-area: 2 / 1; font: 700 2.8rem/1.1 var(--font-heading); font-variant-numeric: lining-nums; }
+.score small { grid-area: 1 / 2; line-height: 1; text-align: right; }
+.score :global(button) { grid-area: 2 / 2; place-self: center end; }
 
 small {
   color: var(--soft-ink);
@@ -77,16 +75,23 @@ li .star { font-size: 1.2rem; }
 @media (max-width: 44rem), (max-height: 30rem) {
   .goals {
     display: grid;
-    grid-template-columns: 3.5rem 1fr;
-    gap: 0.2rem;
+    grid-template-columns: 3.9rem 1fr;
+    gap: 0.2rem 0.3rem;
     line-height: 1.3;
   }
 
-  .score { display: block; padding: 0; }
+  /* There's always room for Watch best, so that the dune stays put when it comes. */
+  .score { display: block; min-height: 4.45rem; padding: 0; }
+  .score h2 { line-height: 1; }
+  .score :global(button) { display: flex; width: 100%; }
   .score strong { display: block; font-size: 1.5rem; line-height: 1; }
-  .score small { display: block; text-align: left; }
+  .score small { display: block; line-height: 1.2; text-align: left; }
   small { font-size: 0.64rem; }
   ul { display: flex; flex-wrap: wrap; gap: 0.15rem 0.5rem; padding: 0; border: 0; font-size: 0.7rem; }
+
+  /* A replay's buttons take the goals' place. */
+  :global(.replay) + ul { display: none; }
+
   li { gap: 0.2rem; }
   li:first-child { width: 100%; }
   li .star { font-size: 0.85rem; }

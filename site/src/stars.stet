@@ -5,6 +5,7 @@ import ./goals { Goal, words_wanted }
 import ./progress { Record }
 import ./scoring { total_of }
 import ./session
+import ./watching { ReplayControls, WatchBest }
 import ./wording { describe_line }
 
 pub view Goals() {
@@ -16,7 +17,9 @@ pub view Goals() {
       <h2>"Score"</h2>
       <strong>"{total_of(@finds)}"</strong>
       if @record.best > 0 { <small>"Best {@record.best}"</small> }
+      <WatchBest/>
     </div>
+    if session.replay is some(replay) { <ReplayControls replay={replay}/> }
     <ul aria-label="Goals">
       for goal in Goal.all {
         <li>

@@ -1,0 +1,44 @@
+button {
+  min-height: 2.2rem;
+  padding: 0 0.4rem;
+  font-size: 0.8rem;
+  white-space: nowrap;
+}
+
+button:not(.primary) { background: var(--well); }
+
+.watch-best {
+  min-height: 1.7rem;
+  font-size: 0.75rem;
+}
+
+.replay {
+  display: grid;
+  grid-template-columns: repeat(3, auto);
+  gap: 0.35rem;
+  margin-bottom: 0.75rem;
+}
+
+.replay p {
+  grid-column: 1 / -1;
+  margin: 0;
+  color: var(--ember);
+  font-size: 0.9rem;
+  font-weight: 700;
+}
+
+.mine {
+  display: grid;
+  grid-auto-flow: column;
+  grid-column: 1 / -1;
+  gap: inherit;
+}
+
+.mine button { padding: 0 0.2rem; font-size: 0.72rem; white-space: normal; }
+
+@media (max-width: 44rem), (max-height: 30rem) {
+  button { min-height: 2rem; padding: 0 0.2rem; font-size: 0.72rem; }
+  .watch-best { min-height: 1.5rem; padding: 0; border-radius: 0.4rem; font-size: 0.62rem; }
+  .replay { grid-template-columns: auto repeat(3, 1fr); align-content: center; gap: 0.25rem; margin: 0; }
+  .replay p { grid-column: auto; align-self: center; font-size: 0.72rem; white-space: nowrap; }
+}

@@ -1,0 +1,72 @@
+// The buttons that open a replay, and those that work it.
+import ./board { return_to_dune }
+import ./replay { Replay }
+import ./session
+
+pub view WatchBest() {
+  if session.shown_best_game is not none {
+    <button id="watch-best" class="watch-best" on.click={watch_best()}>"Watch best"</button>
+  }
+}
+
+fn watch_best() {
+  session.watch_best()
+  Window.focus("next-drop")
+}
+
+pub fn close_replay() {
+  if session.replay is none { return }
+  session.stop_watching()
+  Window.focus("watch-best")
+}
+
+// These don't take the place of Undo, Reset and Hint, or a double click on Close would press one.
+pub view ReplayControls(replay: Replay) {
+  // At either end a button is disabled, and can't keep the focus. It goes to the count, so that one
+  // Enter too many does nothing.
+  fn mind_focus() {
+    if session.replay is some(now) and not (0 < now.count < now.drops.size) {
+      Window.focus("replay-count")
+    }
+  }
+
+  <div class="replay" role="group" aria-label="Replay">
+    <p id="replay-count" role="status" tabindex="-1">
+      "Drop {replay.count} of {replay.drops.size}"
+    </p>
+    <button
+      disabled={replay.count == 0}
+      on.click={
+        session.step_back()
+        mind_focus()
+      }
+    >
+      "Back"
+    </button>
+    <button
+      id="next-drop"
+      class="primary"
+      disabled={replay.next_cell() is none}
+      on.click={
+        session.step_on()
+        mind_focus()
+      }
+    >
+      "Next drop"
+    </button>
+    <button on.click={close_replay()}>"Close"</button>
+    if replay.is_mine {
+      <div class="mine">
+        <button
+          disabled={replay.count == 0}
+          on.click={
+            session.play_from_here()
+            return_to_dune(event)
+          }
+        >
+          "Play from here"
+        </button>
+      </div>
+    }
+  </div>
+}
