@@ -31,16 +31,16 @@ p {
 .streak { color: var(--ember); }
 
 .onward {
-  display: grid;
-  grid-template-columns: 1fr 1fr;
+  display: flex;
+  flex-wrap: wrap;
   gap: 0.5rem;
   width: 100%;
   margin-top: 0.75rem;
 }
 
-.onward button { padding-inline: 0.4rem; }
+.onward button { flex: 1; padding-inline: 0.4rem; }
 .onward button:not(.primary) { background: var(--well); }
-.onward .primary, .onward p { grid-column: 1 / -1; }
+.onward .primary, .onward p, .onward .challenge { flex-basis: 100%; }
 
 /* On a small dune, the card shrinks to stay within it. */
 @container (max-width: 25rem) {
@@ -49,7 +49,8 @@ p {
   strong { font-size: 7.5cqi; }
   p { font-size: 3.9cqi; line-height: 1.35; }
   .onward { gap: 1.5cqi; margin-top: 1.5cqi; }
-  .onward button { font-size: 4.2cqi; }
+  .onward button { padding: 0 0.2rem; font-size: 4.2cqi; line-height: 1.15; white-space: normal; }
+  .onward .challenge { flex-basis: 0; }
 }
 
 @keyframes arrive {

@@ -1,8 +1,8 @@
 // The card that lies over the dune once the last letter has been played out.
 import icons { Icon }
-import widgets/toasts
 import ./board { return_to_dune }
 import ./calendar
+import ./challenge { ChallengeButton }
 import ./report { share_text, streak }
 import ./session
 import ./stars { StarRow }
@@ -69,15 +69,10 @@ view Onward() {
       "Try again"
     </button>
     <button on.click={copy_result()}>"Copy result"</button>
+    <ChallengeButton class="challenge"/>
   </div>
 }
 
-action copy_result() {
-  skip if running
-
-  if await Clipboard.write(share_text(session.shown_progress, session.day)) {
-    toasts.show("Copied, with no spoilers.", kind: :success)
-  } else {
-    toasts.show("This browser wouldn't copy it.", kind: :error)
-  }
+fn copy_result() {
+  challenge.copy_out(share_text(session.shown_progress, session.day), "Copied, with no spoilers.")
 }

@@ -1,5 +1,5 @@
 // Helpers for page tests. Their clock starts on March 1, 2027, whose dawn dune is in deal.tests.
-import test_tabs { BrowserTab, becomes_true, css, open_blank_tab }
+import test_tabs { BrowserTab, becomes_true, css, open_blank_tab, wait }
 import ./layout { Point, canvas_size }
 
 // The button over a cell such as "D5".
@@ -48,4 +48,11 @@ pub fn resume(records: Str, address: Str = "/") -> BrowserTab {
   tab.store(:local, "progress", "\{\"records\":\{{records}}}")
   tab.visit(address)
   tab
+}
+
+// Copies a challenge, once any result card has arrived.
+pub fn challenge(tab: BrowserTab) -> Text {
+  wait(600ms)
+  tab.click("Challenge a friend")
+  tab.copied() else never
 }

@@ -2,7 +2,8 @@
 import time { Date }
 import ./day { Stage, number_of }
 import ./goals { Goal }
-import ./progress { Progress }
+import ./link { Link }
+import ./progress { Progress, Record }
 
 // How many days in a row, ending with this one, have earned a star.
 pub fn streak(progress: Progress, last: Date) -> Int {
@@ -26,6 +27,13 @@ pub fn share_text(progress: Progress, day: Date) -> Text {
   }
 
   text
+}
+
+// `link` holds the record's best game, and `address` is the page's.
+pub fn challenge_text(record: Record, link: Link, address: Str) -> Text {
+  mark = if record.had_hint { " (with hints)" } else { "" }
+  dune = "The Booming Dune No. {number_of(link.day)}, {link.stage.title}"
+  "Beat my {record.best}{mark} on {dune}: {address}?game={link.code()}"
 }
 
 test "a streak counts back across a month's end, and stops at a day with no star" {

@@ -1,5 +1,6 @@
 // The buttons that open a replay, and those that work it.
 import ./board { return_to_dune }
+import ./challenge { ChallengeButton }
 import ./replay { Replay }
 import ./session
 
@@ -66,6 +67,7 @@ pub view ReplayControls(replay: Replay) {
         >
           "Play from here"
         </button>
+        <ChallengeButton class="challenge"/>
       </div>
     }
   </div>
