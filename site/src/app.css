@@ -49,8 +49,11 @@
 
   .middle {
     justify-self: center;
-    width: min(100% + 1rem, max(100svh - 23.1rem, 18rem));
+    width: min(100% + 1rem, max(100svh - 23.1rem, 18rem) - var(--friend, 0rem));
   }
+
+  /* A friend's score takes a row. */
+  .playfield:has(:global(.friend)) { --friend: 1.7rem; }
 }
 
 /* Sideways, the dune has the left to itself. */

@@ -24,6 +24,9 @@ pub view Finish() {
       <div class="earned-here"><StarRow record={session.shown_record}/></div>
       <strong>"{session.game.score()} points"</strong>
       <p>{verdict(session.game.score(), session.dealt.par)}</p>
+      if session.friends_score is some(theirs) {
+        <p>{comparison(session.game.score(), theirs)}</p>
+      }
       if not session.game.has_found_buried() {
         <p>"{session.dealt.puzzle.buried} stayed buried this time."</p>
       }
@@ -42,6 +45,16 @@ fn verdict(score: Int, par: Int) -> Text {
     "You matched the fox."
   } else {
     "The fox scored {par - score} more."
+  }
+}
+
+fn comparison(score: Int, theirs: Int) -> Text {
+  if score > theirs {
+    "You beat your friend by {score - theirs}."
+  } else if score == theirs {
+    "You tied with your friend."
+  } else {
+    "Your friend scored {theirs - score} more."
   }
 }
 

@@ -56,3 +56,9 @@ pub fn challenge(tab: BrowserTab) -> Text {
   tab.click("Challenge a friend")
   tab.copied() else never
 }
+
+// Makes a replay's next drop. A click on a stack skips to its end.
+pub fn next_drop(tab: BrowserTab) {
+  tab.click("Next drop")
+  tab.click(cell("E1"))
+}

@@ -57,12 +57,15 @@ pub fn Record.is_reset_of(self, earlier: Record) -> Bool {
   @drops.is_empty() and @best == earlier.best and @star_count() == earlier.star_count()
 }
 
+pub fn Record.is_hint_free(self) -> Bool { @star_count() == Goal.all.size }
+
 pub fn Record.note_hint(edit self) {
   // A hint is free once all the stars are won, and a mark that's there stays.
   claim @had_hint == (old @had_hint or any goal: Goal { not @stars.has(goal) })
   claim @drops == old @drops and @best == old @best and @stars == old @stars
+  claim @best_drops == old @best_drops
 
-  if @star_count() < Goal.all.size { @had_hint = true }
+  if not @is_hint_free() { @had_hint = true }
 }
 
 pub data Progress is Json { records: Map<Text, Record> = Map() }

@@ -5,10 +5,11 @@ import ./acts { acts_of }
 import ./calendar
 import ./day { Stage, first_day }
 import ./deal { deal }
-import ./game { Game }
+import ./game { Game, score_of }
 import ./goals { goals_met }
 import ./grid { Cell }
 import ./hints { hint_for }
+import ./invitation
 import ./playback
 import ./progress { Progress, Record, read_progress }
 import ./replay { Replay }
@@ -28,8 +29,8 @@ fn follow_other_tab() {
   }
 }
 
-pub var day = calendar.today
-pub var stage = @saved.value.latest_stage(@day)
+pub var day = invitation.link?.day else calendar.today
+pub var stage = invitation.link?.stage else @saved.value.latest_stage(@day)
 
 // The cell whose drop is being previewed. A finger can't hover, so it aims with a first tap.
 pub data Aim { cell: Cell, is_tapped: Bool = false }
@@ -42,6 +43,14 @@ pub live dealt = deal(@day, @stage)
 
 pub live game =
   Game.replay(@dealt.puzzle, @replay?.drops_so_far() else @saved.value.record(@day, @stage).drops)
+
+// A friend's game shows on its own dune alone.
+live friends_drops = if invitation.link is some(link) and link.day == @day and link.stage == @stage {
+  link.drops
+} else {
+  none
+}
+pub live friends_score = if @friends_drops is some(drops) { score_of(@dealt.puzzle, drops) } else { none }
 
 live previewed_cell = if @replay is some(replay) { replay.next_cell() } else { @aim?.cell }
 
@@ -133,6 +142,10 @@ pub fn ask_for_hint() {
   playback.skip()
   if hint_for(@dealt.trail, @game.drops) is none { return }
   @is_hinting = true
+  note_hint()
+}
+
+fn note_hint() {
   (on_day, at_stage) = (@day, @stage)
   @saved.change(it => it.change(on_day, at_stage, record => record.note_hint()))
 }
@@ -141,6 +154,11 @@ pub fn watch_best() {
   // A drop that's still playing out may have made a better game than the one that's shown.
   drops = @saved.value.record(@day, @stage).best_game(@dealt.puzzle) else return
   watch(Replay(drops, true))
+}
+
+pub fn watch_friend() {
+  watch(Replay(@friends_drops else return, false))
+  note_hint()
 }
 
 fn watch(chosen: Replay) {

@@ -5,7 +5,7 @@ import ./goals { Goal, words_wanted }
 import ./progress { Record }
 import ./scoring { total_of }
 import ./session
-import ./watching { ReplayControls, WatchBest }
+import ./watching { Friend, ReplayControls, WatchBest }
 import ./wording { describe_line }
 
 pub view Goals() {
@@ -13,6 +13,7 @@ pub view Goals() {
   live record = session.shown_record
 
   <section class="panel goals">
+    <Friend/>
     <div class="score">
       <h2>"Score"</h2>
       <strong>"{total_of(@finds)}"</strong>

@@ -15,10 +15,26 @@ fn watch_best() {
   Window.focus("next-drop")
 }
 
+pub view Friend() {
+  if session.friends_score is some(score) {
+    <div class="friend">
+      <p>"Your friend scored {score}"</p>
+      <button id="watch-friend" on.click={watch_friend()}>
+        if session.shown_record.is_hint_free() { "Watch" } else { "Watch (counts as a hint)" }
+      </button>
+    </div>
+  }
+}
+
+fn watch_friend() {
+  session.watch_friend()
+  Window.focus("next-drop")
+}
+
 pub fn close_replay() {
-  if session.replay is none { return }
+  was_mine = session.replay?.is_mine else return
   session.stop_watching()
-  Window.focus("watch-best")
+  Window.focus(if was_mine { "watch-best" } else { "watch-friend" })
 }
 
 // These don't take the place of Undo, Reset and Hint, or a double click on Close would press one.

@@ -1,15 +1,9 @@
 import test_tabs { BrowserTab, becomes_true, css, open_tab, wait }
-import ./player { cell, is_playing, open_dune, play, resume, score, stack_at, the_339 }
+import ./player { cell, is_playing, next_drop, open_dune, play, resume, score, stack_at, the_339 }
 
 with test_tabs
 
 fn count(tab: BrowserTab) -> Text { tab.texts(css(".replay p")).join("") }
-
-// A click on a stack skips to the drop's end.
-fn next_drop(tab: BrowserTab) {
-  tab.click("Next drop")
-  tab.click(cell("E1"))
-}
 
 const best_339: Str = `"best":339,"stars":["buried","words","par"],"best_drops":[23,12,0,23,6]`
 
