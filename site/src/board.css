@@ -70,7 +70,7 @@ canvas {
 
 /* Upright, there's only room below row 5 for one line, which may be wider than the dune. */
 @media (max-width: 44rem), (max-height: 30rem) {
-  .welcome { inset-inline: -1rem; padding: 0.15em 0.4em; }
+  .welcome { inset-inline: calc(50% - 50vw); padding: 0.15em 0.4em; }
 }
 
 @media (max-height: 30rem) and (min-width: 35rem) {

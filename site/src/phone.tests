@@ -5,6 +5,7 @@ import ./day { Stage }
 import ./deal { deal }
 import ./game { Game, score_of }
 import ./grid { Cell, name_of }
+import ./link { Link }
 import ./player { cell, open_dune }
 import ./scoring { Find }
 
@@ -16,12 +17,12 @@ const upright = Screen { width: 390, height: 664 }
 const sideways = Screen { width: 844, height: 390 }
 const tiny = Screen { width: 320, height: 568 }
 
-fn open_phone(screen: Screen, records: Str = "") -> BrowserTab {
+fn open_phone(screen: Screen, records: Str = "", address: Str = "/") -> BrowserTab {
   tab = open_blank_tab()
   tab.add_touch_screen()
   tab.resize(screen.width, screen.height)
   tab.store(:local, "progress", "\{\"records\":\{{records}}}")
-  tab.visit("/")
+  tab.visit(address)
   tab
 }
 
@@ -94,11 +95,16 @@ fn check_words(tab: BrowserTab, finds: [Find]) {
 }
 
 // Previews each stack of the row before each drop. A hint is up, since that takes room too.
-fn play_by_touch(screen: Screen, days_ago: Int, stage: Stage, drops: [Cell]) {
-  tab = open_phone(screen)
-  for _ in 0..days_ago { tab.tap("Previous day") }
-  open_dune(tab, stage.name)
+fn play_by_touch(screen: Screen, has_friend: Bool, days_ago: Int, stage: Stage, drops: [Cell]) {
   day = Date { year: 2027, month: 3, day: 1 }.plus_days(-days_ago) else never
+  link = Link { day, stage, drops }
+  tab = open_phone(screen, address: if has_friend { "/?game={link.code()}" } else { "/" })
+  if not has_friend {
+    for _ in 0..days_ago { tab.tap("Previous day") }
+    open_dune(tab, stage.name)
+  }
+
+  expect tab.count(css(".goals .friend")) == if has_friend { 1 } else { 0 }
   var game = Game(deal(day, stage).puzzle)
   place = tab.bounding_box(css(".cells"))
   for chosen in drops {
@@ -118,33 +124,38 @@ fn play_by_touch(screen: Screen, days_ago: Int, stage: Stage, drops: [Cell]) {
 }
 
 test "all through a game by touch, what's needed stays in view and the dune stays put" {
-  set_time_limit(480s)
+  set_time_limit(900s)
   screen = each(upright, sideways)
+  has_friend = each(false, true)
 
   // The third drops here boom twelve words, and six wide ones.
-  play_by_touch(screen, 16, :noon, [16, 19, 5, 12, 0])
-  play_by_touch(screen, 4, :noon, [11, 12, 11, 24, 3])
+  play_by_touch(screen, has_friend, 16, :noon, [16, 19, 5, 12, 0])
+  play_by_touch(screen, has_friend, 4, :noon, [11, 12, 11, 24, 3])
 
   // This one keeps its gems, and so its longest clue.
-  play_by_touch(screen, 0, :dawn, [5, 10, 11, 13, 24])
+  play_by_touch(screen, has_friend, 0, :dawn, [5, 10, 11, 13, 24])
 }
 
 const needed_for_a_replay: List<Text> = [
   ".cells",
   ".score > *",
   ".mirage :is(.summary, li)",
-  ".replay :is(p, button)",
+  ":is(.replay, .friend) :is(p, button)",
 ]
 
 test "a replay shows its dune, score, preview and buttons together, and the dune stays put" {
-  set_time_limit(120s)
+  set_time_limit(240s)
   screen = each(upright, sideways)
 
   // The third drop booms twelve words.
   day = Date { year: 2027, month: 2, day: 13 }
   best = score_of(deal(day, :noon).puzzle, [16, 19, 5])
-  tab = open_phone(screen, records: "\"{day} noon\":\{\"drops\":[16,19,5],\"best\":{best}}")
-  for _ in 0..16 { tab.tap("Previous day") }
+  tab = open_phone(
+    screen,
+    records: "\"{day} noon\":\{\"drops\":[16,19,5],\"best\":{best}}",
+    address: each("/", "/?game=44-noon-qtf"),
+  )
+  while not tab.is_visible("No. 44 · Feb 13, 2027") { tab.tap("Previous day") }
   place = tab.bounding_box(css(".cells"))
   tab.tap("Watch best")
   for _ in 0..3 {
@@ -158,6 +169,31 @@ test "a replay shows its dune, score, preview and buttons together, and the dune
   expect tab.texts(css(".score strong")) == ["{best}"]
 }
 
+test "a friend's score is in view along with a drop's preview, and so is their replay" {
+  set_time_limit(120s)
+  screen = each(upright, sideways)
+  tab = open_phone(screen, address: "/?game=60-dawn-usila")
+  tab.tap(cell("D5"))
+  expect tab.texts(css(".friend > *, .hand .next, .mirage :is(.summary, b, .again)")) == [
+    "Your friend scored 676",
+    "Watch (counts as a hint)",
+    "T",
+    "8 topples, 7 off the edge, 186 points",
+    "RUINS",
+    "ATE",
+    "Tap it again to drop.",
+  ]
+  expect out_of_view(tab, screen, needed_for_a_drop + [".friend > *", ".goals li"]) == []
+
+  tab.tap("Watch (counts as a hint)")
+  for _ in 0..2 { tab.tap("Next drop") }
+  tab.tap(cell("C3"))
+  expect tab.texts(css(".score strong, .replay > *"))
+    == ["91", "Drop 2 of 5", "Back", "Next drop", "Close"]
+  expect tab.has_text(css(".summary"), " 515 points") and tab.count(css(".mirage li b")) == 6
+  expect out_of_view(tab, screen, needed_for_a_replay) == [] and tab.count(css(".again")) == 0
+}
+
 test "the longest clue doesn't push the dune down" {
   tab = open_phone(upright, records: `"2027-02-25 dusk":{"drops":[1,3]}`)
   for _ in 0..4 { tab.tap("Previous day") }
@@ -168,15 +204,30 @@ test "the longest clue doesn't push the dune down" {
 }
 
 test "the welcome line and the wordiest result card keep clear of their neighbors, at any size" {
-  set_time_limit(120s)
+  set_time_limit(240s)
   stage = each("dawn", "dusk")
   overlay = each(".welcome", ".finish")
+
+  // A friend and a best game each add to the card.
+  (address, best) = each(
+    ("/", ""),
+    (
+      "/?game=60-{stage}-usila",
+      if stage == "dawn" {
+        `"best":186,"best_drops":[23],`
+      } else {
+        `"best":347,"best_drops":[10,16,16,3,17],`
+      },
+    ),
+  )
   drops = if overlay == ".finish" { "5,10,11,13,24" } else { "" }
   tab = open_phone(
     tiny,
-    records: "\"2027-03-01 {stage}\":\{\"drops\":[{drops}],\"stars\":[\"par\"]},"
+    records: "\"2027-03-01 {stage}\":\{{best}\"drops\":[{drops}],\"stars\":[\"par\"]},"
       + `"2027-02-28 dusk":{"stars":["par"]}`,
+    address: address,
   )
+  expect tab.is_visible("Challenge a friend") == (overlay == ".finish" and best != "")
   sizes = [
     (320, 568), (360, 640), (390, 664), (390, 800), (568, 320), (667, 375), (844, 390), (768, 1024),
     (900, 500), (1280, 720),
