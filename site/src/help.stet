@@ -45,14 +45,31 @@ pub view Help() {
         "and so on. The buried word adds {buried_bonus}. A fox has played each dune before you. Look "
         "further ahead than it did, and you may beat its score."
       </p>
+      <Sharing/>
       <details>
         <summary>"Keys"</summary>
-        <p>"Tab to the dune, aim with the arrow keys, and drop with Enter or Space."</p>
+        <p>
+          "Tab to the dune, aim with the arrow keys, and drop with Enter or Space. "
+          "In a replay, Enter presses Next drop, and Tab reaches the other buttons."
+        </p>
         <shortcuts.Sheet commands={commands}/>
       </details>
       <button class="primary" on.click={@is_open = false}>"Play"</button>
     </dialog.Dialog>
   }
+}
+
+view Sharing() {
+  <p class="sharing">
+    <b>"Watch best "</b>
+    "replays your best game on a dune. Step through it with Next drop and Back. Close returns to "
+    "your game, and Play from here makes the drops so far your game."
+  </p>
+  <p class="sharing">
+    <b>"Challenge a friend "</b>
+    "copies a link to your best game. Open a friend's link to see the score to beat. Watching "
+    "their drops counts as a hint, unless you have all three stars."
+  </p>
 }
 
 view Steps() {

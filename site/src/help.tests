@@ -9,6 +9,10 @@ test "the help opens and closes, and keys pressed in it don't touch the game" {
   tab.click("How to play")
   expect tab.has_text(role(:dialog), "score 10, 30 and 60")
   expect tab.has_text(role(:dialog), "after Reset or Try again, Undo brings back all of your drops")
+  for topic in ["Watch best replays", "Play from here", "Challenge a friend", "counts as a hint"] {
+    expect tab.has_text(role(:dialog), topic)
+  }
+
   tab.press("r")
   tab.click("Play")
   expect tab.count(role(:dialog)) == 0 and tab.count(css(".hand .tile")) == 4
