@@ -11,10 +11,16 @@ pub view Controls() {
     <button disabled={@is_watching or not session.can_undo} on.click={session.undo()}>
       <Icon name={icons.undo_2}/>"Undo"
     </button>
-    <button disabled={@is_watching or session.game.drops.is_empty()} on.click={session.start_over()}>
+    <button
+      disabled={@is_watching or session.game.drops.is_empty()}
+      on.click={session.start_over()}
+    >
       <Icon name={icons.rotate_ccw}/>"Reset"
     </button>
-    <button disabled={@is_watching or session.game.drops == session.dealt.trail} on.click={session.ask_for_hint()}>
+    <button
+      disabled={@is_watching or session.game.drops == session.dealt.trail}
+      on.click={session.ask_for_hint()}
+    >
       <Icon name={icons.paw_print}/>"Hint"
     </button>
     <div role="status">

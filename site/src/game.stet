@@ -82,10 +82,15 @@ pub fn Game.score(self) -> Int { total_of(@finds) }
 
 pub fn score_of(puzzle: Puzzle, drops: [Cell]) -> Int { Game.replay(puzzle, drops).score() }
 
+pub spec fn ends_with_score(puzzle: Puzzle, drops: [Cell]) -> Bool {
+  not drops.is_empty() and score_of(puzzle, drops[..drops.size - 1]) != score_of(puzzle, drops)
+}
+
 // Leaves out the drops at the end that scored nothing.
 pub fn up_to_last_score(puzzle: Puzzle, drops: [Cell]) -> List<Cell> {
   claim result.is_prefix_of(drops) and score_of(puzzle, result) == score_of(puzzle, drops)
-  claim result.is_empty() or score_of(puzzle, result[..result.size - 1]) != score_of(puzzle, drops)
+  claim result.is_empty() or ends_with_score(puzzle, result)
+  claim if ends_with_score(puzzle, drops) { result == drops }
 
   score = score_of(puzzle, drops)
   var count = drops.size

@@ -36,7 +36,13 @@ pub view Mirage() {
       } else {
         <h2>"Mirage"</h2>
         if session.replay is some(replay) {
-          <p>if replay.next_cell() is none { "That's the replay's last drop." } else { "The replay's next drop will show here." }</p>
+          <p>
+            if replay.next_cell() is none {
+              "That's the replay's last drop."
+            } else {
+              "The replay's next drop will show here."
+            }
+          </p>
         } else if session.game.is_over() {
           <p>"Undo a drop to try another way."</p>
         } else {

@@ -2,7 +2,7 @@
 import json { Json }
 import time { Date }
 import ./day { Stage }
-import ./game { Puzzle, score_of, up_to_last_score }
+import ./game { Puzzle, ends_with_score, score_of, up_to_last_score }
 import ./goals { Goal }
 import ./grid { Cell }
 
@@ -21,7 +21,9 @@ pub fn Record.star_count(self) -> Int { Goal.all.count(goal => @stars.has(goal))
 // The drops that made the best score, up to the last one that scored. If those that were kept don't
 // make it, the try that's under way may.
 pub fn Record.best_game(self, puzzle: Puzzle) -> List<Cell>? {
-  claim if result is some(drops) { score_of(puzzle, drops) == @best and not drops.is_empty() }
+  claim if result is some(drops) {
+    score_of(puzzle, drops) == @best > 0 and ends_with_score(puzzle, drops)
+  }
 
   if @best == 0 { return none }
   if @best_drops is some(kept) and score_of(puzzle, kept) == @best {
@@ -40,6 +42,21 @@ pub fn Record.update(edit self, puzzle: Puzzle, drops: [Cell], met: [Goal]) {
     @stars.has(goal) == ((old @stars).has(goal) or met.has(goal))
   }
 
+  // Only a higher score replaces a best game.
+  claim if (old self).best_game(puzzle) is some(kept) and @best == old @best {
+    @best_game(puzzle) == kept
+  }
+
+  // A try that beats all before it becomes the best game.
+  claim if score_of(puzzle, drops) > max(old @best, score_of(puzzle, old @drops)) {
+    @best_game(puzzle) is some(kept) and kept.is_prefix_of(drops)
+  }
+
+  // Once either try has scored the Best, there's a game to show for it.
+  claim if @best > 0 and @best == max(score_of(puzzle, old @drops), score_of(puzzle, drops)) {
+    @best_game(puzzle) is not none
+  }
+
   // In an older save, the try that's about to be replaced may be the only copy of the best game.
   @keep_if_best(puzzle)
   @drops = drops
@@ -48,7 +65,12 @@ pub fn Record.update(edit self, puzzle: Puzzle, drops: [Cell], met: [Goal]) {
 }
 
 fn Record.keep_if_best(edit self, puzzle: Puzzle) {
-  @best = max(@best, u32(score_of(puzzle, @drops)))
+  score = u32(score_of(puzzle, @drops))
+  if score > @best {
+    @best = score
+    @best_drops = none
+  }
+
   @best_drops = @best_game(puzzle)
 }
 

@@ -45,12 +45,19 @@ pub live game =
   Game.replay(@dealt.puzzle, @replay?.drops_so_far() else @saved.value.record(@day, @stage).drops)
 
 // A friend's game shows on its own dune alone.
-live friends_drops = if invitation.link is some(link) and link.day == @day and link.stage == @stage {
+live friends_drops = if invitation.link is some(link)
+    and link.day == @day
+    and link.stage == @stage {
   link.drops
 } else {
   none
 }
-pub live friends_score = if @friends_drops is some(drops) { score_of(@dealt.puzzle, drops) } else { none }
+
+pub live friends_score = if @friends_drops is some(drops) {
+  score_of(@dealt.puzzle, drops)
+} else {
+  none
+}
 
 live previewed_cell = if @replay is some(replay) { replay.next_cell() } else { @aim?.cell }
 
@@ -151,12 +158,16 @@ fn note_hint() {
 }
 
 pub fn watch_best() {
+  claim never uses Storage.set
+
   // A drop that's still playing out may have made a better game than the one that's shown.
   drops = @saved.value.record(@day, @stage).best_game(@dealt.puzzle) else return
   watch(Replay(drops, true))
 }
 
 pub fn watch_friend() {
+  claim never uses Storage.set except [note_hint]
+
   watch(Replay(@friends_drops else return, false))
   note_hint()
 }
@@ -168,17 +179,23 @@ fn watch(chosen: Replay) {
 }
 
 pub fn step_on() {
+  claim never uses Storage.set
+
   outcome = @game.preview(@replay?.next_cell() else return) else return
   if edit @replay is some(replay) { replay.step_on() }
   playback.perform(acts_of(outcome))
 }
 
 pub fn step_back() {
+  claim never uses Storage.set
+
   playback.skip()
   if edit @replay is some(replay) { replay.step_back() }
 }
 
 pub fn stop_watching() {
+  claim never uses Storage.set
+
   playback.skip()
   @replay = none
 }
