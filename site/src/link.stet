@@ -61,27 +61,17 @@ fn day_numbered(text: Str) -> Date? {
 
   number = try text.to_int()
   proof one_decimal(text.bytes)
-  proof time.date_round_trip_from_day(first_day.day_number() + number - 1)
   first_day.plus_days(number - 1)
 }
 
 proof fn day_reads_back(day: Date, text: Str) {
   require first_day <= day and text == "{number_of(day)}"
   claim is_day_number(text) and not text.has('-') and day_numbered(text) == day
-
-  time.epoch_day_round_trip(day)
-  int_reads_back(number_of(day), 0)
-  number_reads_back(number_of(day), 0)
 }
 
 proof fn parts_read_back(code: Str, number: Str, name: Str, letters: Str) {
   require code == "{number}-{name}-{letters}" and not number.has('-') and not name.has('-')
   claim parts_of(code) == (number, name, letters)
-}
-
-proof fn cells_read_back(drops: [Cell]) {
-  require 1 <= drops.size <= hand_size
-  claim cells_of(letters_of(drops)) == drops
 }
 
 // Whoever opens a link, on its own day or any later one, gets the same day, dune and drops.
@@ -92,5 +82,4 @@ pub proof fn link_reads_back(link: Link, today: Date) {
   number = "{number_of(link.day)}"
   day_reads_back(link.day, number)
   parts_read_back(link.code(), number, link.stage.name, letters_of(link.drops))
-  cells_read_back(link.drops)
 }
