@@ -35,7 +35,7 @@ A dune has three stars: one for booming its buried word, one for booming five wo
 ## The best game, replays and challenges
 
 - Each dune keeps the drops that made its Best, finished or not, up to the last one that scored. Only a higher score replaces them, from any tab.
-- Where a save has a Best without drops that score it, Best stays, and the first game to equal or beat it is kept, counting the one under way. If that one already beats it, Best rises and the game is kept at the next drop, Undo or Reset, since opening a save never changes its Best. Until there's a best game, nothing is offered to watch or send.
+- Where a save has a Best without drops that score it, Best stays, and the first game to equal or beat it is kept, counting the one under way. That goes for kept drops that can't be read, too. If the game under way already beats it, Best rises and the game is kept at the next drop, Undo or Reset, since opening a save never changes its Best. Until there's a best game, nothing is offered to watch or send.
 - Watch best opens a replay on the fresh dune. Next drop plays one drop out, and Back takes one back at once. Close or Escape returns to your game, and opening another dune or day closes it too.
 - In a replay, the dune, letters, score, words, clue and letter totals are the replay's, while Best and the stars are still yours. The mirage previews the next drop, and there's no result card. A click on a stack only skips to a drop's end, and Undo, Reset and Hint do nothing. A hint that was up is hidden until you close it. Another tab's play doesn't alter it.
 - In your own replay, after at least one drop, Play from here makes the drops so far your game, counting one that's still playing out. That ends any offer to undo a Reset, and any hint. Just watching ends neither.

@@ -102,10 +102,18 @@ data RawProgress is Json { records: Map<Text, json.RawJson> }
 fn sound_records(raw: RawProgress) -> Progress {
   var progress = Progress {}
   for key, record in raw.records {
-    progress.records[key] = json.try_decode<Record>(record.text()) else continue
+    progress.records[key] = read_record(record.text()) else continue
   }
 
   progress
+}
+
+// If only its best game can't be read, a record is a Best without drops, and the rest of it stays.
+fn read_record(text: Str) -> Record? {
+  if json.try_decode<Record>(text) is some(record) { return record }
+  var fields = try json.try_decode<Map<Text, json.RawJson>>(text)
+  _ = try fields.swap_remove("best_drops")
+  json.try_decode<Record>(json.encode(fields))
 }
 
 fn key_of(day: Date, stage: Stage) -> Text { "{day} {stage.name}" }

@@ -51,6 +51,13 @@ test "every sound record is read back, whatever has become of the others" (
   expect (read_progress(saved) else Progress {}) == sound
 }
 
+test "a best game that can't be read doesn't take its record with it" {
+  damage = each("[23,99]", `"xm"`, "7")
+  saved = `{"records":{"2027-01-01 noon":{"drops":[3],"best":70,"best_drops":?,"stars":["par"]}}}`
+  expect (read_progress(saved.replace("?", damage)) else never).record(first_day, :noon)
+    == Record { drops: [3], best: 70, stars: [:par] }
+}
+
 // The slot sets aside a text that can't be read at all.
 expect read_progress(`{"records":{"2027-01-01 noon":{"dro`) is none
 expect read_progress(`{"records":7}`) is none and read_progress("") is none
