@@ -13,9 +13,9 @@ It's written in Stet, whose web pages are experimental. It has only been tried i
 
 Each day has three dunes, Dawn, Noon and Dusk, and you get five letters for each. Point at a stack to see the *mirage*, a preview of the whole drop, and click to make it. On a touch screen, tap once to preview and again to drop. With a keyboard, Tab to the dune and use the arrows and Enter.
 
-On a phone, at 390 by 664 or 844 by 390, the goals, the dune, the next letter, Undo and the mirage's words and points are in view together. A preview of more than six words lists five there, and counts the rest. The mirage's two pictures may need scrolling, and so may a smaller screen.
+On a phone, at 390 by 664 or 844 by 390, the goals, the dune, the next letter, Undo and the mirage's words and points are in view together, along with any friend's score. In a replay, its buttons take the goals' place. A preview of more than six words lists five there, and counts the rest. The mirage's two pictures may need scrolling, and so may a smaller screen.
 
-A dune has three stars: one for booming its buried word, one for booming five words, and one for matching the fox's score. Five turquoise gems carry the buried word's letters, but the word counts whichever tiles spell it. The clue says how many drops from the start can uncover it, and asks for a Reset once you've made that many. Once a gem is gone, it says whether a plain tile with its letter is left. Undo and Reset are free, and Hint follows the fox's tracks. Earlier days stay open, and progress is kept in your browser.
+A dune has three stars: one for booming its buried word, one for booming five words, and one for matching the fox's score. Five turquoise gems carry the buried word's letters, but the word counts whichever tiles spell it. The clue says how many drops from the start can uncover it, and asks for a Reset once you've made that many. Once a gem is gone, it says whether a plain tile with its letter is left. Undo and Reset are free, and Hint follows the fox's tracks. Watch best replays your best game, and Challenge a friend copies a link to it. Earlier days stay open, and progress is kept in your browser.
 
 ## The rules
 
@@ -60,6 +60,9 @@ These hold for every dune and every drop, with either word list. The proofs are 
 - **Every avalanche ends,** and so does every chain of echoes. (energy.stet, turn.stet)
 - **Updating a dune's record never lowers its best score or takes away its stars,** and changing one record leaves the others alone. That each dune has a record of its own, and that the page updates and stores the right one, are only tested. (progress.stet)
 - **Noting a hint marks a record just when it lacks a star,** and never takes a mark away. That the page notes each hint, and copies the mark, are only tested. (progress.stet)
+- **A best game scores exactly its record's Best,** and ends with a drop that scored. Only a higher score replaces it. A try that beats all before it becomes the best game, and there is one once a try has scored the Best, counting the try that was under way. That the page shows that Best, and watches and sends that game, is only tested. (progress.stet, game.stet)
+- **A link's game reads back as the same day, dune and drops,** for one to five drops, on its own day or any later one. No link is accepted for a day that hasn't come, or with no drops or more than five. Which other texts are refused, the line and address around the game, and that the same drops then give everyone the same words and points, are only tested. (link.stet)
+- **Opening a replay, stepping through it and closing it save nothing,** apart from noting a hint for a friend's game, which changes only the record's mark. That clicks, Undo, Reset and Hint do nothing in a replay, and that opening a link saves nothing, are only tested. (session.stet, progress.stet)
 - **A hint leads along the fox's trail, or back to it,** and undoes only the drops since the player left it. (hints.stet)
 
 ## What's checked as it runs
@@ -75,7 +78,7 @@ The dealer checks on every deal that the fox's trail earns all three stars, and 
 - That Undo after a Reset gives back just the game that was there, and when that offer ends.
 - That past dunes stay as they were (see The code).
 - The animation: that each letter ends up where the rules put it, and that no word is listed early.
-- The page: its figures and lists, some of the canvas's pixels, the mouse, touch and keys, interrupted avalanches, damaged saves, midnight, a clock that's set back, and what a phone has in view. In sitting.tests, two tabs take turns at playing, and are compared with a plain record of what was played.
+- The page: its figures and lists, some of the canvas's pixels, the mouse, touch and keys, interrupted avalanches, damaged saves, midnight, a clock that's set back, replays, links, saves from before there were best games, and what a phone has in view. In sitting.tests, two tabs take turns at playing and watching, and are compared with a plain record of what was played.
 
 Nobody has listened to the sound, or tried the page with a screen reader. The word list has about 6,300 words and was written by hand, so it lacks some real ones.
 
@@ -86,11 +89,11 @@ It's all in site/src.
 | Part | Files |
 |-|-|
 | The rules, with no vars or views | grid, dune, words, reading, turn, energy, scoring, game, goals |
-| The daily puzzle | day, deal, clue, hints, progress, report |
-| The state | session, playback, calendar, sound |
+| The daily puzzle | day, deal, clue, hints, progress, replay, link, report |
+| The state | session, invitation, playback, calendar, sound |
 | The canvas | acts, motion and scene work out what to show, on layout's measures. paint, stones, marks and brush draw it |
-| The views | app, masthead, board, hand, mirage, controls, stars, tally, finish, help, desert, with wording for their sentences |
+| The views | app, masthead, board, hand, mirage, controls, stars, tally, finish, watching, challenge, help, desert, with wording for their sentences |
 
-A saved game is a list of drops, so a change to the dealer, the rules or the word list changes people's past days too. So deal.tests pins every dune of 2027 and a few later days', each with a game played on it, and words.tests pins both word lists. Make such a change apply only to days that haven't come yet, as `word_list_of` in day.stet does.
+A saved game is a list of drops, and so is a link, so a change to the dealer, the rules or the word list changes people's past days and links too. So deal.tests pins every dune of 2027 and a few later days', each with a game played on it, and words.tests pins both word lists. Make such a change apply only to days that haven't come yet, as `word_list_of` in day.stet does.
 
 The page uses Stet's look, icons, tabs, dialog, toasts and shortcuts. It leaves extra/undo, since Undo only has to shorten the saved list of drops or put one list back, and widgets/list_keys, which moves along a list and not over a grid. It leaves widgets/tooltips too, since the mirage has a panel of its own that a finger can use.

@@ -23,8 +23,8 @@ test "the first screen says what to do, until the player does it" {
 }
 
 test "nothing that a person does at random breaks the page" {
-  set_time_limit(180s)
-  tab = open_tab("/")
+  set_time_limit(360s)
+  tab = open_tab(each("/", "/?game=60-dawn-usila"))
   tab.set_frame_rate(4)
   tab.run_random_steps(80)
 }
