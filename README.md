@@ -13,7 +13,7 @@ It's written in Stet, whose web pages are experimental. It has only been tried i
 
 Each day has three dunes, Dawn, Noon and Dusk, and you get five letters for each. Point at a stack to see the *mirage*, a preview of the whole drop, and click to make it. On a touch screen, tap once to preview and again to drop. With a keyboard, Tab to the dune and use the arrows and Enter.
 
-On a phone, at 390 by 664 or 844 by 390, the goals, the dune, the next letter, Undo and the mirage's words and points are in view together, along with any friend's score. In a replay, its buttons take the goals' place. A preview of more than six words lists five there, and counts the rest. The mirage's two pictures may need scrolling, and so may a smaller screen.
+On a phone, at 390 by 664 or 844 by 390, the goals, the dune, the next letter, Undo and the mirage's words and points are in view together, along with any friend's score. In a replay, its buttons take the goals' place, as they do on a tablet. A preview of more than six words lists five there, and counts the rest. The mirage's two pictures may need scrolling, and so may a smaller screen.
 
 A dune has three stars: one for booming its buried word, one for booming five words, and one for matching the fox's score. Five turquoise gems carry the buried word's letters, but the word counts whichever tiles spell it. The clue says how many drops from the start can uncover it, and asks for a Reset once you've made that many. Once a gem is gone, it says whether a plain tile with its letter is left. Undo and Reset are free, and Hint follows the fox's tracks. Watch best replays your best game, and Challenge a friend copies a link to it. Earlier days stay open, and progress is kept in your browser.
 

@@ -72,6 +72,11 @@ li .star { font-size: 1.2rem; }
   .star.earned { animation: none; }
 }
 
+/* Where the goals are above the mirage, a replay's buttons take their place. */
+@media (max-width: 60rem), (max-height: 30rem) {
+  :global(.replay) + ul { display: none; }
+}
+
 @media (max-width: 44rem), (max-height: 30rem) {
   .goals {
     display: grid;
@@ -88,10 +93,6 @@ li .star { font-size: 1.2rem; }
   .score small { display: block; line-height: 1.2; text-align: left; }
   small { font-size: 0.64rem; }
   ul { display: flex; flex-wrap: wrap; gap: 0.15rem 0.5rem; padding: 0; border: 0; font-size: 0.7rem; }
-
-  /* A replay's buttons take the goals' place. */
-  :global(.replay) + ul { display: none; }
-
   li { gap: 0.2rem; }
   li:first-child { width: 100%; }
   li .star { font-size: 0.85rem; }
