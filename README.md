@@ -13,9 +13,9 @@ It's written in Stet, whose web pages are experimental. It has only been tried i
 
 Each day has three dunes, Dawn, Noon and Dusk, and you get five letters for each. Point at a stack to see the *mirage*, a preview of the whole drop, and click to make it. On a touch screen, tap once to preview and again to drop. With a keyboard, Tab to the dune and use the arrows and Enter.
 
-On a phone, at 390 by 664 or 844 by 390, the goals, the dune, the next letter, Undo and the mirage's words and points are in view together, along with any friend's score. In a replay, its buttons take the goals' place, as they do on a tablet. A preview of more than six words lists five there, and counts the rest. The mirage's two pictures may need scrolling, and so may a smaller screen.
+On a phone, at 390 by 664 or 844 by 390, the goals, the dune, the next letter, Undo, Finish and the mirage's words and points are in view together, along with any friend's score. In a replay, its buttons take the goals' place, as they do on a tablet. A preview of more than six words lists five there, and counts the rest. The mirage's two pictures may need scrolling, and so may a smaller screen.
 
-A dune has three stars: one for booming its buried word, one for booming five words, and one for matching the fox's score. Five turquoise gems carry the buried word's letters, but the word counts whichever tiles spell it. The clue says how many drops from the start can uncover it, and asks for a Reset once you've made that many. Once a gem is gone, it says whether a plain tile with its letter is left. Undo and Reset are free, and Hint follows the fox's tracks. Watch best replays your best game, and Challenge a friend copies a link to it. Earlier days stay open, and progress is kept in your browser.
+A dune has three stars: one for booming its buried word, one for booming five words, and one for matching the fox's score. Five turquoise gems carry the buried word's letters, but the word counts whichever tiles spell it. The clue says how many drops from the start can uncover it, and asks for a Reset once you've made that many. Once a gem is gone, it says whether a plain tile with its letter is left. Undo and Reset are free, and Hint follows the fox's tracks. Finish puts your last letters away, and brings up the result card. Watch best replays your best game, and Challenge a friend copies a link to it. Earlier days stay open, and progress is kept in your browser.
 
 ## The rules
 
@@ -32,12 +32,23 @@ A dune has three stars: one for booming its buried word, one for booming five wo
 - The day changes at your own midnight, and a game that's open stays open. If the clock is set back to before its day, Previous day and Today both open today, and the later days' progress is kept for when they come.
 - If one dune's saved record is damaged, only that dune starts afresh. If the save can't be read at all, they all do. The page says nothing of it, but keeps the old text in storage, as "progress.replaced" or "progress.unread". A browser that's killed can lose its last minute of play.
 
+## Finishing early
+
+- Finish, or F, lays the letters that are left on the dune, in their order. Each goes on the stack that's lowest at that moment. An empty cell is lowest of all, and a tie goes to the first in reading order.
+- **A letter passes over any stack where it would make a word,** and takes the lowest of the rest. The ticket for Finish doesn't say so, but a word that shows has to boom, and Finish mustn't change the score. For example, after B1 on March 1, 2027's Dawn, the A skips A3, where it would spell RAT and HER.
+- So a letter only topples a stack if every lower one would make a word. If it would make a word on all 25, Finish stops there, and leaves the rest to you.
+- Nothing plays out, and the result card comes up straight away. A drop that's still playing out is skipped to its end first, and counts in full.
+- The laid letters are ordinary drops, so the game is saved, and Undo takes them back one at a time.
+- Finish never changes your score, words, stars, Best or best game, even in a save whose game already beats its Best. It ends a hint that's up, and doesn't mark the dune.
+- It's disabled, and F does nothing, before your first drop, in a replay, and after your last drop, even while that's playing out.
+
 ## The best game, replays and challenges
 
 - Each dune keeps the drops that made its Best, finished or not, up to the last one that scored. Only a higher score replaces them, from any tab.
 - Where a save has a Best without drops that score it, Best stays, and the first game to equal or beat it is kept, counting the one under way. That goes for kept drops that can't be read, too. If the game under way already beats it, Best rises and the game is kept at the next drop, Undo or Reset, since opening a save never changes its Best. Until there's a best game, nothing is offered to watch or send.
 - Watch best opens a replay on the fresh dune. Next drop plays one drop out, and Back takes one back at once. Close or Escape returns to your game, and opening another dune or day closes it too.
-- In a replay, the dune, letters, score, words, clue and letter totals are the replay's, while Best and the stars are still yours. The mirage previews the next drop, and there's no result card. A click on a stack only skips to a drop's end, and Undo, Reset and Hint do nothing. A hint that was up is hidden until you close it. Another tab's play doesn't alter it.
+- A replay is labeled "Your best game" or "Your friend's game".
+- In a replay, the dune, letters, score, words, clue and letter totals are the replay's, while Best and the stars are still yours. The mirage previews the next drop, and there's no result card. A click on a stack only skips to a drop's end, and Undo, Reset, Hint and Finish do nothing. A hint that was up is hidden until you close it. Another tab's play doesn't alter it.
 - In your own replay, after at least one drop, Play from here makes the drops so far your game, counting one that's still playing out. That ends any offer to undo a Reset, and any hint. Just watching ends neither.
 - Challenge a friend, on the result card and in your own replay, copies a line such as "Beat my 339 on The Booming Dune No. 60, Dawn: ADDRESS?game=60-dawn-xmaxg". It's for the best game at that moment, even if another tab has bettered the one that you're watching. ADDRESS is the page's, without its query or fragment, and the letters a to y name the cells in reading order. On a marked dune, " (with hints)" follows the score.
 - A link opens its day and dune, with your own game as you left it. The friend's score is worked out from the link's drops, shows on that dune alone, and is compared on the result card with the game that the card shows. It isn't saved, but a reload opens the link again.
