@@ -6,6 +6,7 @@ import ./dune { Tile }
 import ./game { Game, Puzzle }
 import ./goals { goals_met }
 import ./grid { Cell, Direction, Order }
+import ./leftovers { with_leftovers }
 import ./sketch { dune_of, letters_of }
 import ./words { WordList }
 
@@ -92,15 +93,17 @@ fn Model.stars(self, par: Int) -> List<Bool> {
   ]
 }
 
-// Plays the drops in both versions, and compares them after each. Returns the words that boomed.
-fn compare(puzzle: Puzzle, drops: [Cell], par: Int) -> List<Credit> {
-  var game = Game(puzzle)
-  var model = Model {
+fn model_of(puzzle: Puzzle) -> Model {
+  Model {
     stacks: puzzle.start.stacks.map(letters_of),
     buried: puzzle.buried,
     has_april_words: puzzle.list == :longer,
   }
+}
 
+// Plays the drops in both versions, and compares them after each. Returns the words that boomed.
+fn compare(puzzle: Puzzle, drops: [Cell], par: Int) -> List<Credit> {
+  var game = Game(puzzle), model = model_of(puzzle)
   for at, cell in drops {
     outcome = game.drop(cell) else never
     model.stacks[cell].push_char(puzzle.hand[at].letter)
@@ -195,4 +198,55 @@ test "so does each first drop in March and April 2027, and only April's boom the
   }
 
   expect months.size == 1 and months.has(4)
+}
+
+fn Model.after(self, letter: Char, cell: Int, order: [Direction]) -> Model {
+  var next = copy self
+  next.stacks[cell].push_char(letter)
+  waves = next.settle(order)
+  next.boom(waves.sum(wave => wave.size), 1)
+  next
+}
+
+// Where Finish puts a letter.
+fn Model.lowest_without_word(self, letter: Char, order: [Direction]) -> Cell? {
+  for height in 0..4 {
+    for cell in 0..25 {
+      if @stacks[cell].size == height and @after(letter, cell, order).credits == @credits {
+        return cell
+      }
+    }
+  }
+
+  none
+}
+
+// Finishes a game in both versions, and compares them.
+fn compare_finish(puzzle: Puzzle, drops: [Cell]) -> Game {
+  var model = model_of(puzzle), cells = List<Cell>()
+  for at, tile in puzzle.hand {
+    cell = drops.get(at) else model.lowest_without_word(tile.letter, puzzle.order) else break
+    model = model.after(tile.letter, cell, puzzle.order)
+    cells.push(cell)
+  }
+
+  expect with_leftovers(puzzle, drops) == cells
+  game = Game.replay(puzzle, cells)
+  expect game.dune.stacks.map(letters_of) == model.stacks
+  expect game.finds == Game.replay(puzzle, drops).finds
+  game
+}
+
+test "Finish lays the letters where the plain version does" (
+  seed: Int,
+  drops: [Cell; 3],
+  list: WordList,
+) {
+  var rng = random.new(seed)
+  _ = compare_finish(any_puzzle(edit rng, 3 + rng.below(20), list), drops)
+}
+
+test "on a day's dune it lays them all" (days: u16, stage: Stage, drops: [Cell; 4]) {
+  puzzle = deal(first_day.plus_days(days) else never, stage).puzzle
+  for made in 1..=4 { expect compare_finish(puzzle, drops[..made]).is_over() }
 }

@@ -5,6 +5,7 @@ import ./day { Stage }
 import ./game { Puzzle, ends_with_score, score_of, up_to_last_score }
 import ./goals { Goal }
 import ./grid { Cell }
+import ./leftovers { with_leftovers }
 
 // `drops` is the try that's under way. The best score and the stars are from any try.
 pub data Record is Json {
@@ -73,6 +74,9 @@ fn Record.keep_if_best(edit self, puzzle: Puzzle) {
 
   @best_drops = @best_game(puzzle)
 }
+
+// This isn't an `update`, which would raise a Best that the try under way already beats.
+pub fn Record.finish(edit self, puzzle: Puzzle) { @drops = with_leftovers(puzzle, @drops) }
 
 // Whether nothing has been played since `earlier` was reset. A hint isn't play.
 pub fn Record.is_reset_of(self, earlier: Record) -> Bool {

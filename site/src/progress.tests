@@ -117,3 +117,18 @@ test "after any tries, the best game is the earliest to reach the top score, and
     }
   }
 }
+
+test "finishing adds drops, and leaves the rest of any record as it was" (
+  record: Record,
+  drops: [Cell; 2],
+  is_best: Bool,
+) {
+  puzzle = dawn()
+  score = u32(score_of(puzzle, drops))
+  before = Record { ..record, drops, best: if is_best { score } else { record.best } }
+  var after = copy before
+  after.finish(puzzle)
+  expect after.drops.size == 5 and after.drops[..2] == drops
+  expect after.best == before.best and after.best_game(puzzle) == before.best_game(puzzle)
+  expect after.stars == before.stars and after.had_hint == before.had_hint
+}
