@@ -88,8 +88,8 @@ view Cells() {
   </div>
 }
 
-// For a button that's about to go. For someone who pressed it with a key, which counts no clicks,
-// the aim goes with the focus.
+// For a button that's about to go, or to be disabled. For someone who pressed it with a key, which
+// counts no clicks, the aim goes with the focus.
 pub fn return_to_dune(event: PointerEvent) {
   Window.focus("cell-{middle}")
   if event.click_count == 0 { session.aim_at(middle) } else { session.stop_aiming() }

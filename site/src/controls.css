@@ -1,17 +1,20 @@
 .controls {
   display: grid;
-  grid-template-columns: repeat(3, 1fr);
+  grid-template-columns: repeat(4, 1fr);
   column-gap: 0.4rem;
 }
 
 button {
-  gap: 0.3rem;
+  flex-direction: column;
+  gap: 0.1rem;
   min-height: 2.6rem;
-  padding-inline: 0.4rem;
+  padding: 0 0.2rem;
   border: 0;
   background: var(--paper);
   box-shadow: var(--lift);
   color: var(--ink);
+  font-size: 0.8rem;
+  line-height: 1.1;
 }
 
 button:hover:enabled { background: white; }
@@ -27,11 +30,13 @@ button:hover:enabled { background: white; }
   font-size: 0.85rem;
 }
 
-/* A hint shares the buttons' row, so that it doesn't push the mirage off the screen. */
+/* A hint shares the buttons' row, so that it doesn't push the mirage off the screen. Finish
+   stays put beyond it, so that a double tap on Hint or on Finish can't press another button. */
 @media (max-width: 44rem), (max-height: 30rem) {
-  .controls { grid-template-columns: repeat(3, 1fr) auto; column-gap: 0; }
-  button { min-height: 2.4rem; padding: 0 0.4rem; font-size: 0.8rem; }
+  .controls { grid-template-columns: repeat(3, 1fr) auto 18%; column-gap: 0; }
+  button { min-height: 2.4rem; font-size: 0.72rem; }
   button + button { margin-left: 0.25rem; }
+  button:last-of-type { grid-area: 1 / 5; }
   [role="status"] { display: grid; grid-column: auto; }
 
   .hint {

@@ -1,5 +1,6 @@
-// Undo, Reset and Hint.
+// Undo, Reset, Hint and Finish.
 import icons { Icon }
+import ./board { return_to_dune }
 import ./grid { name_of }
 import ./hints { Hint }
 import ./session
@@ -22,6 +23,15 @@ pub view Controls() {
       on.click={session.ask_for_hint()}
     >
       <Icon name={icons.paw_print}/>"Hint"
+    </button>
+    <button
+      disabled={not session.can_finish}
+      on.click={
+        session.finish()
+        return_to_dune(event)
+      }
+    >
+      <Icon name={icons.flag}/>"Finish"
     </button>
     <div role="status">
       if session.hint is some(hint) { <p class="hint">{advice(hint)}</p> }

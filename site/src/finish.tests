@@ -1,10 +1,8 @@
-import test_tabs { BrowserTab, css, wait }
+import test_tabs { css, wait }
 import ./grid { name_of }
-import ./player { cell, drop_on, resume, stack_at }
+import ./player { card, cell, drop_on, resume, stack_at }
 
 with test_tabs
-
-fn card(tab: BrowserTab) -> List<Text> { tab.texts(css(".finish :is(h2, strong, p)")) }
 
 test "the card comes after the last drop has played out, and leads on to the next dune" {
   tab = resume(`"2027-03-01 dawn":{"drops":[23,12,0,23]},"2027-02-28 dusk":{"stars":["par"]}`)

@@ -7,12 +7,13 @@ import ./session
 import ./sound
 import ./watching { close_replay }
 
-type Shortcut = undo | reset | hint | close_replay | sound | help
+type Shortcut = undo | reset | hint | finish | close_replay | sound | help
 
 const commands: List<Command<Shortcut>> = [
   Command { id: :undo, label: "Undo", keys: "u" },
   Command { id: :reset, label: "Reset", keys: "r" },
   Command { id: :hint, label: "Hint", keys: "h" },
+  Command { id: :finish, label: "Finish", keys: "f" },
   Command { id: :close_replay, label: "Close a replay", keys: "escape" },
   Command { id: :sound, label: "Sound on or off", keys: "m" },
   Command { id: :help, label: "How to play", keys: "?" },
@@ -28,6 +29,7 @@ pub fn hear_key(event: KeyEvent) {
     :undo => session.undo()
     :reset => session.start_over()
     :hint => session.ask_for_hint()
+    :finish => session.finish()
     :close_replay => close_replay()
     :sound => sound.toggle()
     :help => open()
@@ -60,6 +62,11 @@ pub view Help() {
 }
 
 view Sharing() {
+  <p class="sharing">
+    <b>"Finish "</b>
+    "puts your last letters away, and brings up the result card with the score that you have. Each "
+    "goes on the lowest stack where it makes no word, and Undo takes them back one at a time."
+  </p>
   <p class="sharing">
     <b>"Watch best "</b>
     "replays your best game on a dune. Step through it with Next drop and Back. Close returns to "

@@ -13,7 +13,11 @@ test "the help opens and closes, and keys pressed in it don't touch the game" {
     expect tab.has_text(role(:dialog), topic)
   }
 
-  tab.press("r")
+  expect tab.has_text(role(:dialog), "Finish puts your last letters away")
+  tab.click(css("summary"))
+  expect tab.texts(css("dialog details *")).has("Finish") and tab.texts(css("dialog kbd")).has("F")
+
+  for key in ["r", "f"] { tab.press(key) }
   tab.click("Play")
   expect tab.count(role(:dialog)) == 0 and tab.count(css(".hand .tile")) == 4
   tab.press("?")

@@ -48,7 +48,7 @@ const needed_for_a_drop: List<Text> = [
   ".hand .next",
   ".mirage :is(.summary, li)",
   ".again",
-  ".controls button:first-child",
+  ".controls button",
 ]
 
 test "one tap shows the dune, the letter, the preview and Undo together, and a second drops" {
@@ -192,6 +192,35 @@ test "a friend's score is in view along with a drop's preview, and so is their r
     == ["91", "Drop 2 of 5", "Back", "Next drop", "Close"]
   expect tab.has_text(css(".summary"), " 515 points") and tab.count(css(".mirage li b")) == 6
   expect out_of_view(tab, screen, needed_for_a_replay) == [] and tab.count(css(".again")) == 0
+}
+
+test "Finish is in view with a friend's score and a preview, and costs the dune no room" {
+  (screen, width) = each((upright, 234.0), (sideways, 297.0))
+  tab = open_phone(screen, address: "/?game=60-dawn-usila")
+  for name in ["D5", "D5", "D5", "C3"] { tab.tap(cell(name)) }
+  expect tab.texts(css(".friend p, .controls button, .summary")) == [
+    "Your friend scored 676",
+    "Undo",
+    "Reset",
+    "Hint",
+    "Finish",
+    "9 topples, 13 off the edge, 133 points",
+  ]
+  expect out_of_view(tab, screen, needed_for_a_drop + [".friend > *", ".goals li"]) == []
+  expect tab.bounding_box(css(".cells")).width >= width
+  tab.tap("Finish")
+  expect tab.texts(css(".finish strong")) == ["186 points"]
+  expect out_of_view(tab, screen, [".finish :is(strong, button)", ".controls button"]) == []
+}
+
+test "a double tap on Hint or on Finish presses no other button, though a hint moves them" {
+  set_time_limit(120s)
+  tab = open_phone(each(upright, sideways, tiny), records: `"2027-03-01 dawn":{"drops":[23]}`)
+  tab.double_click("Hint")
+  expect tab.is_visible("A fox's tracks lead to C3.") and tab.count(css(".hand .tile")) == 4
+  expect not tab.overflows_horizontally(css("html, .controls, .controls button"))
+  tab.double_click("Finish")
+  expect tab.texts(css(".finish strong")) == ["186 points"]
 }
 
 test "the longest clue doesn't push the dune down" {

@@ -80,6 +80,8 @@ pub live hint = if @is_hinting and @replay is none {
 var before_reset: Record? = none
 pub live can_undo = @before_reset is not none or not @game.drops.is_empty()
 
+pub live can_finish = @replay is none and not @game.drops.is_empty() and not @game.is_over()
+
 // The panels keep pace with the playback, so that they don't give away how a drop ends.
 var progress_before_drop = Progress {}
 live is_own_drop_playing = playback.act is not none and @replay is none
@@ -142,6 +144,14 @@ fn save(played: Game) {
   @saved.change(
     it => it.change(on_day, at_stage, record => record.update(played.puzzle, played.drops, met))
   )
+}
+
+pub fn finish() {
+  if not @can_finish { return }
+  playback.skip()
+  @is_hinting = false
+  (on_day, at_stage, puzzle) = (@day, @stage, @dealt.puzzle)
+  @saved.change(it => it.change(on_day, at_stage, record => record.finish(puzzle)))
 }
 
 pub fn ask_for_hint() {
