@@ -9,6 +9,7 @@ import ./deal { deal }
 import ./game { Game }
 import ./goals { Goal }
 import ./grid { Cell, name_of }
+import ./leftovers { with_leftovers }
 import ./player { cell, next_drop, open_dune }
 import ./progress { Progress, Record }
 
@@ -17,7 +18,7 @@ with test_tabs
 const today = Date { year: 2027, month: 3, day: 1 }
 const yesterday = Date { year: 2027, month: 2, day: 28 }
 
-type Step = follow | stray | undo | reset | hint | change_stage | change_day | reload
+type Step = follow | stray | undo | reset | hint | finish | change_stage | change_day | reload
 
 // Drops come most often, so that some games get to their end.
 const steps: List<Step> = List.filled(9, Step.follow) + Step.all + [Step.reset, :change_stage]
@@ -50,6 +51,7 @@ type Diary {
   records: Map<(Date, Stage), Record> = Map(),
   resets_undone: Int = 0,
   games_taken_up: Int = 0,
+  games_cut_short: Int = 0,
 }
 
 fn Diary.record(self, day: Date, stage: Stage) -> Record {
@@ -85,7 +87,7 @@ fn Diary.take_step(edit self, edit seat: Seat, step: Step, edit rng: random.Rng)
   dune = (seat.day, seat.stage)
   match step {
     :follow | :stray if seat.show is not none => seat.tab.double_click(cell(name_of(rng.below(25))))
-    :undo | :reset | :hint if seat.show is not none => seat.tab.press(step.name[..1])
+    :undo | :reset | :hint | :finish if seat.show is not none => seat.tab.press(step.name[..1])
     :follow => @drop(seat, trail[min(drops.size, 4)])
     :stray => @drop(seat, rng.below(25))
     :undo => {
@@ -103,6 +105,14 @@ fn Diary.take_step(edit self, edit seat: Seat, step: Step, edit rng: random.Rng)
       seat.tab.press("h")
       if drops != trail and @record(seat.day, seat.stage).stars.size < 3 {
         @records.get_or_insert((seat.day, seat.stage), Record {}).had_hint = true
+      }
+    }
+    :finish => {
+      seat.tab.press("f")
+      if 0 < drops.size < 5 {
+        @records.get_or_insert(dune, Record {}).drops =
+          with_leftovers(deal(seat.day, seat.stage).puzzle, drops)
+        @games_cut_short += 1
       }
     }
     :change_stage => {
@@ -176,6 +186,7 @@ fn Diary.check_screen(self, seat: Seat) {
   expect seat.tab.count(css(".hand .tile")) == 5 - game.drops.size
   expect seat.tab.is_disabled("Undo")
     == (seat.show is not none or (record.drops.is_empty() and seat.offer.is_empty()))
+  expect seat.tab.is_enabled("Finish") == (seat.show is none and 0 < record.drops.size < 5)
   expect seat.tab.is_visible("Watch best") == (record.best > 0)
   expect seat.tab.is_visible("Your friend scored 676") == seat.has_friend()
   expect seat.tab.texts(css(".replay p")).first()
@@ -215,7 +226,7 @@ test "two tabs keep each dune's drops, best score and stars, whatever is done in
   // The walk got far enough to matter.
   expect diary.records.count((_, record) => record.stars.size == 3) >= 2
   expect diary.records.any((dune, record) => dune.0 == yesterday and record.best > 0)
-  expect diary.resets_undone >= 3
+  expect diary.resets_undone >= 3 and diary.games_cut_short >= 3
 }
 
 test "so they do with a friend's link, and with replays opened between any two steps" {
@@ -235,5 +246,5 @@ test "so they do with a friend's link, and with replays opened between any two s
     diary.check(edit seats)
   }
 
-  expect diary.games_taken_up >= 2
+  expect diary.games_taken_up >= 2 and diary.games_cut_short >= 3
 }
