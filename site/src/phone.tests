@@ -140,7 +140,7 @@ const needed_for_a_replay: List<Text> = [
   ".cells",
   ".score > *",
   ".mirage :is(.summary, li)",
-  ":is(.replay, .friend) :is(p, button)",
+  ":is(.replay, .friend) :is(b, p, button)",
 ]
 
 test "a replay shows its dune, score, preview and buttons together, and the dune stays put" {
@@ -188,8 +188,8 @@ test "a friend's score is in view along with a drop's preview, and so is their r
   tab.tap("Watch (counts as a hint)")
   for _ in 0..2 { tab.tap("Next drop") }
   tab.tap(cell("C3"))
-  expect tab.texts(css(".score strong, .replay > *"))
-    == ["91", "Drop 2 of 5", "Back", "Next drop", "Close"]
+  expect tab.texts(css(".score strong, .replay :is(b, p, button)"))
+    == ["91", "Your friend's game", "Drop 2 of 5", "Back", "Next drop", "Close"]
   expect tab.has_text(css(".summary"), " 515 points") and tab.count(css(".mirage li b")) == 6
   expect out_of_view(tab, screen, needed_for_a_replay) == [] and tab.count(css(".again")) == 0
 }
@@ -211,6 +211,26 @@ test "Finish is in view with a friend's score and a preview, and costs the dune 
   tab.tap("Finish")
   expect tab.texts(css(".finish strong")) == ["186 points"]
   expect out_of_view(tab, screen, [".finish :is(strong, button)", ".controls button"]) == []
+}
+
+test "a replay says whose it is" {
+  set_time_limit(120s)
+  screen = each(upright, sideways, tiny)
+  tab = open_phone(screen, address: "/?game=60-dawn-usila")
+  for name in ["D5", "D5", "D5", "C3"] { tab.tap(cell(name)) }
+  place = tab.bounding_box(css(".cells"))
+  for (button, whose, count) in [
+    ("Watch best", "Your best game", "Drop 0 of 1"),
+    ("Watch (counts as a hint)", "Your friend's game", "Drop 0 of 5"),
+  ] {
+    tab.tap(button)
+    expect tab.texts(css(".replay :is(b, p)")) == [whose, count]
+    expect not tab.overflows_horizontally(css("html, .panel, .replay, .replay button"))
+    if screen != tiny {
+      expect out_of_view(tab, screen, needed_for_a_replay) == []
+      expect tab.bounding_box(css(".cells")) == place
+    }
+  }
 }
 
 test "a double tap on Hint or on Finish presses no other button, though a hint moves them" {

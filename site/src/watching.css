@@ -32,12 +32,17 @@ button:not(.primary) { background: var(--well); }
   margin-bottom: 0.75rem;
 }
 
-.replay p {
+.caption {
   grid-column: 1 / -1;
+  font-size: 0.9rem;
+  line-height: 1.25;
+}
+
+.caption p {
   margin: 0;
   color: var(--ember);
-  font-size: 0.9rem;
   font-weight: 700;
+  white-space: nowrap;
 }
 
 .mine {
@@ -58,5 +63,5 @@ button:not(.primary) { background: var(--well); }
   .friend button { min-height: 1.5rem; padding: 0 0.5rem; border-radius: 0.4rem; }
 
   .replay { grid-template-columns: auto repeat(3, 1fr); align-content: center; gap: 0.25rem; margin: 0; }
-  .replay p { grid-column: auto; align-self: center; font-size: 0.72rem; white-space: nowrap; }
+  .caption { grid-column: auto; align-self: center; font-size: 0.72rem; }
 }

@@ -48,9 +48,14 @@ pub view ReplayControls(replay: Replay) {
   }
 
   <div class="replay" role="group" aria-label="Replay">
-    <p id="replay-count" role="status" tabindex="-1">
-      "Drop {replay.count} of {replay.drops.size}"
-    </p>
+    <div class="caption">
+      <b>
+        if replay.is_mine { "Your best game" } else { "Your friend's game" }
+      </b>
+      <p id="replay-count" role="status" tabindex="-1">
+        "Drop {replay.count} of {replay.drops.size}"
+      </p>
+    </div>
     <button
       disabled={replay.count == 0}
       on.click={
