@@ -1,6 +1,6 @@
 header {
   display: grid;
-  grid-template-columns: 1fr auto 1fr;
+  grid-template-columns: minmax(max-content, 1fr) auto minmax(max-content, 1fr);
   align-items: center;
   gap: 0.5rem 1rem;
   max-width: 90rem;
@@ -90,6 +90,11 @@ h1 {
 
 @media (max-width: 60rem), (max-height: 30rem) {
   .tools .wide-only { display: none; }
+}
+
+/* On a narrow tablet, the stars go under each tab's name, to leave room for the title and the day. */
+@media (44rem < width <= 52rem) and (height > 30rem) {
+  .stages :global([role="tab"]) { flex-direction: column; gap: 0; padding-block: 0.25rem; }
 }
 
 @media (max-width: 44rem), (max-height: 30rem) {

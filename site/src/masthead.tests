@@ -59,3 +59,23 @@ test "the sound stays off after a reload" {
   tab.click("Turn sound on")
   expect tab.is_visible("Turn sound off")
 }
+
+test "at any width, the title, the day, the tabs and the tools keep clear of one another" {
+  set_time_limit(240s)
+  height = each(1024, 390)
+  tab = open_tab("/")
+
+  // An earlier day has a Today button too.
+  if each(false, true) { tab.click("Previous day") }
+
+  // These add the narrowest width of each layout.
+  widths = List.filled_by(30, at => 320 + 24 * at) + [561, 705, 720, 768, 820, 833, 961, 1280]
+  for width in widths {
+    tab.resize(width, height)
+    boxes = tab.bounding_boxes(css("h1, .days > *, [role=tab], .tools button"))
+    expect (width, boxes.filter(box => boxes.count(other => other.overlaps(box)) > 1))
+      == (width, [])
+    expect (width, tab.overflows_horizontally(css("html, h1, .stages, [role=tab]")))
+      == (width, false)
+  }
+}
