@@ -36,7 +36,7 @@ A dune has three stars: one for booming its buried word, one for booming five wo
 
 - Finish, or F, lays the letters that are left on the dune, in their order. Each goes on the stack that's lowest at that moment. An empty cell is lowest of all, and a tie goes to the first in reading order.
 - **A letter passes over any stack where it would make a word,** and takes the lowest of the rest. The ticket for Finish doesn't say so, but a word that shows has to boom, and Finish mustn't change the score. For example, after B1 on March 1, 2027's Dawn, the A skips A3, where it would spell RAT and HER.
-- So a letter only topples a stack if every lower one would make a word. If it would make a word on all 25, Finish stops there, and leaves the rest to you.
+- So a letter only topples a stack if every lower one would make a word. If it would make a word on all 25, Finish stops there, and leaves the rest to you. Neither happened in 109,500 trial games, on every dune of 2027.
 - Nothing plays out, and the result card comes up straight away. A drop that's still playing out is skipped to its end first, and counts in full.
 - The laid letters are ordinary drops, so the game is saved, and Undo takes them back one at a time.
 - Finish never changes your score, words, stars, Best or best game, even in a save whose game already beats its Best. It ends a hint that's up, and doesn't mark the dune.
@@ -72,8 +72,9 @@ These hold for every dune and every drop, with either word list. The proofs are 
 - **Updating a dune's record never lowers its best score or takes away its stars,** and changing one record leaves the others alone. That each dune has a record of its own, and that the page updates and stores the right one, are only tested. (progress.stet)
 - **Noting a hint marks a record just when it lacks a star,** and never takes a mark away. That the page notes each hint, and copies the mark, are only tested. (progress.stet)
 - **A best game scores exactly its record's Best,** and ends with a drop that scored. Only a higher score replaces it. A try that beats all before it becomes the best game, and there is one once a try has scored the Best, counting the try that was under way. That the page shows that Best, and watches and sends that game, is only tested. (progress.stet, game.stet)
+- **Finish keeps your drops, and changes none of your score, words, stars, Best, best game or hint mark.** Each letter that it lays goes on the lowest stack where it booms no word, or the first of those that are as low. It stops only when no letter is left, or the next would boom a word on every stack. That a day's dune always has such a stack, when Finish is disabled, and that the page finishes the open dune's record and does no more to it, are only tested. (leftovers.stet, progress.stet)
 - **A link's game reads back as the same day, dune and drops,** for one to five drops, on its own day or any later one. No link is accepted for a day that hasn't come, or with no drops or more than five. Which other texts are refused, the line and address around the game, and that the same drops then give everyone the same words and points, are only tested. (link.stet)
-- **Opening a replay, stepping through it and closing it save nothing,** apart from noting a hint for a friend's game, which changes only the record's mark. That clicks, Undo, Reset and Hint do nothing in a replay, and that opening a link saves nothing, are only tested. (session.stet, progress.stet)
+- **Opening a replay, stepping through it and closing it save nothing,** apart from noting a hint for a friend's game, which changes only the record's mark. That clicks, Undo, Reset, Hint and Finish do nothing in a replay, and that opening a link saves nothing, are only tested. (session.stet, progress.stet)
 - **A hint leads along the fox's trail, or back to it,** and undoes only the drops since the player left it. (hints.stet)
 
 ## What's checked as it runs
@@ -82,14 +83,14 @@ The dealer checks on every deal that the fox's trail earns all three stars, and 
 
 ## What's only tested
 
-- The score and the stars. Generated games and real dunes are compared after each drop with a plain, separate version of the rules, in model.tests. It covers the waves, where each letter goes, each word with its points, and the bonus.
+- The score and the stars. Generated games and real dunes are compared after each drop with a plain, separate version of the rules, in model.tests. It covers the waves, where each letter goes, each word with its points, the bonus, and where Finish lays its letters.
 - That the dealer finds a dune at all, for all of 2027 and for random dates. That it has five gems, and that its clue names the right line and number of drops, for the first hundred days and for random dates.
 - That the clue calls the buried word lost just when one of its letters has run out, and asks for a Reset just when its drops are spent.
 - That every sound record is read back from a damaged save.
 - That Undo after a Reset gives back just the game that was there, and when that offer ends.
 - That past dunes stay as they were (see The code).
 - The animation: that each letter ends up where the rules put it, and that no word is listed early.
-- The page: its figures and lists, some of the canvas's pixels, the mouse, touch and keys, interrupted avalanches, damaged saves, midnight, a clock that's set back, replays, links, saves from before there were best games, and what a phone has in view. In sitting.tests, two tabs take turns at playing and watching, and are compared with a plain record of what was played.
+- The page: its figures and lists, some of the canvas's pixels, the mouse, touch and keys, interrupted avalanches, damaged saves, midnight, a clock that's set back, Finish, replays, links, saves from before there were best games, what a phone has in view, and that the tabs leave the title clear, at widths from 320 to 1280. In sitting.tests, two tabs take turns at playing, finishing and watching, and are compared with a plain record of what was played.
 
 Nobody has listened to the sound, or tried the page with a screen reader. The word list has about 6,300 words and was written by hand, so it lacks some real ones.
 
@@ -99,7 +100,7 @@ It's all in site/src.
 
 | Part | Files |
 |-|-|
-| The rules, with no vars or views | grid, dune, words, reading, turn, energy, scoring, game, goals |
+| The rules, with no vars or views | grid, dune, words, reading, turn, energy, scoring, game, goals, leftovers |
 | The daily puzzle | day, deal, clue, hints, progress, replay, link, report |
 | The state | session, invitation, playback, calendar, sound |
 | The canvas | acts, motion and scene work out what to show, on layout's measures. paint, stones, marks and brush draw it |

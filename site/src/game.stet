@@ -91,6 +91,9 @@ pub fn up_to_last_score(puzzle: Puzzle, drops: [Cell]) -> List<Cell> {
   claim result.is_prefix_of(drops) and score_of(puzzle, result) == score_of(puzzle, drops)
   claim result.is_empty() or ends_with_score(puzzle, result)
   claim if ends_with_score(puzzle, drops) { result == drops }
+  claim every count in result.size..=drops.size {
+    score_of(puzzle, drops[..count]) == score_of(puzzle, drops)
+  }
 
   score = score_of(puzzle, drops)
   var count = drops.size

@@ -5,7 +5,7 @@ import ./day { Stage }
 import ./game { Puzzle, ends_with_score, score_of, up_to_last_score }
 import ./goals { Goal }
 import ./grid { Cell }
-import ./leftovers { with_leftovers }
+import ./leftovers { leftovers_are_left_out, with_leftovers }
 
 // `drops` is the try that's under way. The best score and the stars are from any try.
 pub data Record is Json {
@@ -76,7 +76,15 @@ fn Record.keep_if_best(edit self, puzzle: Puzzle) {
 }
 
 // This isn't an `update`, which would raise a Best that the try under way already beats.
-pub fn Record.finish(edit self, puzzle: Puzzle) { @drops = with_leftovers(puzzle, @drops) }
+pub fn Record.finish(edit self, puzzle: Puzzle) {
+  claim @drops == with_leftovers(puzzle, old @drops)
+  claim score_of(puzzle, @drops) == score_of(puzzle, old @drops)
+  claim @best == old @best and @stars == old @stars and @had_hint == old @had_hint
+  claim @best_game(puzzle) == (old self).best_game(puzzle)
+
+  proof leftovers_are_left_out(puzzle, @drops)
+  @drops = with_leftovers(puzzle, @drops)
+}
 
 // Whether nothing has been played since `earlier` was reset. A hint isn't play.
 pub fn Record.is_reset_of(self, earlier: Record) -> Bool {
