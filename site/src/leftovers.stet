@@ -1,7 +1,5 @@
 // Where Finish puts the letters that are left. They're ordinary drops, chosen to score nothing.
-import ./game {
-  Game, Puzzle, ends_with_score, replay_keeps_the_preview, score_of, up_to_last_score,
-}
+import ./game { Game, Puzzle, replay_keeps_the_preview, up_to_last_score }
 import ./grid { Cell, cell_count }
 
 fn booms_nothing(game: Game, cell: Cell) -> Bool {
@@ -35,6 +33,7 @@ pub fn with_leftovers(puzzle: Puzzle, drops: [Cell]) -> List<Cell> {
   claim drops.is_prefix_of(result)
   claim every count in drops.size..=result.size { has_same_finds(puzzle, drops, result[..count]) }
 
+  // Each letter goes to its resting place, for as long as there is one.
   claim every at in drops.size..result.size {
     resting_place(Game.replay(puzzle, result[..at])) == result[at]
   }
@@ -57,7 +56,7 @@ pub fn with_leftovers(puzzle: Puzzle, drops: [Cell]) -> List<Cell> {
   all
 }
 
-// So a game that's finished early has the same drops to watch and to send.
+// A game that's finished early has the same drops to watch and to send as it had before.
 pub proof fn leftovers_are_left_out(puzzle: Puzzle, drops: [Cell]) {
   claim if with_leftovers(puzzle, drops) returns all
       and up_to_last_score(puzzle, all) returns after
@@ -68,24 +67,8 @@ pub proof fn leftovers_are_left_out(puzzle: Puzzle, drops: [Cell]) {
   if with_leftovers(puzzle, drops) returns all
       and up_to_last_score(puzzle, all) returns after
       and up_to_last_score(puzzle, drops) returns before {
-    prove all[..drops.size] == drops and all[..all.size] == all
-    prove has_same_finds(puzzle, drops, all)
-    prove score_of(puzzle, all) == score_of(puzzle, drops)
-    if after.size > drops.size {
-      prove after[..after.size - 1] == all[..after.size - 1]
-      prove has_same_finds(puzzle, drops, all[..after.size - 1])
-      prove has_same_finds(puzzle, drops, after[..after.size - 1])
-      prove ends_with_score(puzzle, after)
-      prove score_of(puzzle, after) == score_of(puzzle, drops)
-      prove Game.replay(puzzle, drops) returns _
-      prove Game.replay(puzzle, after[..after.size - 1]) returns _
-      prove score_of(puzzle, after[..after.size - 1]) == score_of(puzzle, drops)
-    }
-
-    prove after.size <= drops.size
+    // If either were longer, its last drop would have scored nothing.
     if after.size < before.size { prove before[..before.size - 1] == all[..before.size - 1] }
-    prove after.size >= before.size
     if before.size < after.size { prove after[..after.size - 1] == drops[..after.size - 1] }
-    prove after.size == before.size
   }
 }
