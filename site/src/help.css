@@ -68,6 +68,6 @@ p {
 .word .tile { background: white; box-shadow: 0 0 0.6rem #ffe296; }
 
 .points { color: var(--soft-ink); }
-.sharing { margin-top: 0.6rem; }
+.about-button { margin-top: 0.6rem; }
 details p { margin-bottom: 0.5rem; }
 .primary { width: 100%; }

@@ -47,7 +47,7 @@ pub view Help() {
         "and so on. The buried word adds {buried_bonus}. A fox has played each dune before you. Look "
         "further ahead than it did, and you may beat its score."
       </p>
-      <Sharing/>
+      <Buttons/>
       <details>
         <summary>"Keys"</summary>
         <p>
@@ -61,18 +61,18 @@ pub view Help() {
   }
 }
 
-view Sharing() {
-  <p class="sharing">
+view Buttons() {
+  <p class="about-button">
     <b>"Finish "</b>
     "puts your last letters away, and brings up the result card with the score that you have. Each "
     "goes on the lowest stack where it makes no word, and Undo takes them back one at a time."
   </p>
-  <p class="sharing">
+  <p class="about-button">
     <b>"Watch best "</b>
     "replays your best game on a dune. Step through it with Next drop and Back. Close returns to "
     "your game, and Play from here makes the drops so far your game."
   </p>
-  <p class="sharing">
+  <p class="about-button">
     <b>"Challenge a friend "</b>
     "copies a link to your best game. Open a friend's link to see the score to beat. Watching "
     "their drops counts as a hint, unless you have all three stars."
