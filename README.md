@@ -58,24 +58,35 @@ A dune has three stars: one for booming its buried word, one for booming five wo
 
 ## What's proved
 
-These hold for every dune and every drop, with either word list. The proofs are about the rules, and not about what the page draws. They say nothing about a call that panics or never returns.
+These rules hold for every dune and every drop, with either word list, unless the page crashes or hangs partway. Two gaps run through them all:
+
+- The proofs cover the rules, and not the page around them. It's only tested that the page opens the right dune, shows and copies what the rules give it, and saves your play under that dune.
+- Each word's points are proved. Adding them up to a score, and awarding the stars, are only tested.
+
+### A drop
 
 - **The totals add up.** Every letter that the dune began with, or that was dropped on it, is in just one place: on the dune, among the scored letters or off the edge. (dune.stet, game.stet)
-- **Every scored letter is in a scored word.** The scored letters are just the tiles of the words that the player is credited with, echoes included. (turn.stet, game.stet)
-- **Each word that booms is credited once,** with the round and the points that the rules give it. The buried word is known by its spelling alone. Adding the points up to a score, and awarding the stars, are only tested. (scoring.stet, game.stet)
-- **A drop's story is complete.** The tile lands, each wave and each boom begins where the last ended, and the last ends with the dune that's left. A boom takes the top letters of its words' lines, and no others. The acts that the page plays out join up in the same way. (turn.stet, acts.stet)
-- **An avalanche follows the puzzle's marked order.** In each wave just the full stacks topple, in reading order. Each sends its top four letters out in the marked order, and changes no stacks but its own and its neighbors'. That the page shows that order is only tested. (grid.stet, dune.stet, turn.stet, game.stet)
-- **Words are judged only after the avalanche ends.** A line blows away only when no stack is full. Each word that booms is spelled by top letters, is in the dune's list, and is the longest in its line, or the first of two that are as long. No word is left showing afterward. Reading the list from words.txt is only tested. (words.stet, reading.stet, turn.stet)
-- **A dune's date decides its list.** Each dune is dealt with its date's list, and every preview and boom of its game uses that one. The later list is just the earlier one and the additions. That those are the ten words above, and that the page deals by the open dune's date, are only tested. (day.stet, deal.stet, game.stet, words.stet)
-- **The preview of a drop matches its real result:** the same avalanche, dune, words and points. That's so because a drop is made by applying its preview. The page then shows the game that it replays from the saved drops, and that has the same dune, words and points too. That the page saves the drop that it previewed, and draws the preview rightly, is only tested. (game.stet)
+- **Every scored letter is in a scored word.** The scored letters are exactly those of the words that you're credited with, echoes included. (turn.stet, game.stet)
+- **Each word that booms is credited once,** with the points that the rules give it, echoes and bonus included. The buried word counts whichever tiles spell it. (scoring.stet, game.stet)
+- **An avalanche follows the marked order.** The stacks that are full at the same time topple in reading order, and no others do. Each sends its top four letters out in the marked order, and changes only itself and its neighbors. (grid.stet, dune.stet, turn.stet, game.stet)
+- **Words are judged only after the avalanche ends.** Each word that booms is spelled by top letters, is in the dune's list, and is the longest in its line, or the first of two that are as long. A boom takes the top letters of its words' lines, and no others. No word is left showing afterward. (words.stet, reading.stet, turn.stet)
 - **Every avalanche ends,** and so does every chain of echoes. (energy.stet, turn.stet)
-- **Updating a dune's record never lowers its best score or takes away its stars,** and changing one record leaves the others alone. That each dune has a record of its own, and that the page updates and stores the right one, are only tested. (progress.stet)
-- **Noting a hint marks a record just when it lacks a star,** and never takes a mark away. That the page notes each hint, and copies the mark, are only tested. (progress.stet)
-- **A best game scores exactly its record's Best,** and ends with a drop that scored. Only a higher score replaces it. A try that beats all before it becomes the best game, and there is one once a try has scored the Best, counting the try that was under way. That the page shows that Best, and watches and sends that game, is only tested. (progress.stet, game.stet)
-- **Finish keeps your drops, and changes none of your score, words, stars, Best, best game or hint mark.** Each letter that it lays goes on the lowest stack where it booms no word, or the first of those that are as low. It stops only when no letter is left, or the next would boom a word on every stack. That a day's dune always has such a stack, when Finish is disabled, and that the page finishes the open dune's record and does no more to it, are only tested. (leftovers.stet, progress.stet)
-- **A link's game reads back as the same day, dune and drops,** for one to five drops, on its own day or any later one. No link is accepted for a day that hasn't come, or with no drops or more than five. Which other texts are refused, the line and address around the game, and that the same drops then give everyone the same words and points, are only tested. (link.stet)
-- **Opening a replay, stepping through it and closing it save nothing,** apart from noting a hint for a friend's game, which changes only the record's mark. That clicks, Undo, Reset, Hint and Finish do nothing in a replay, and that opening a link saves nothing, are only tested. (session.stet, progress.stet)
-- **A hint leads along the fox's trail, or back to it,** and undoes only the drops since the player left it. (hints.stet)
+- **A drop plays out with no step missing.** The letter lands, and each step after that begins with the dune that the last one left. (turn.stet, acts.stet)
+- **The preview of a drop matches its real result:** the same avalanche, dune, words and points. Replaying the saved drops gives that dune, words and points too. (game.stet)
+- **A dune's date decides its word list,** for dealing it and for every preview and boom. The later list is the earlier one with some words added. Which words the lists hold is only tested. (day.stet, deal.stet, game.stet, words.stet)
+
+### Your progress
+
+- **A drop, Undo or Reset never lowers your Best or takes away a star,** and changing one dune's saved record leaves the other records alone. (progress.stet)
+- **A best game scores exactly your Best,** and ends with a drop that scored. Only a higher score replaces it, and a game that beats all before it always does. If a save has a Best but no best game, a game that equals it is kept. (progress.stet, game.stet)
+- **A hint leads along the fox's trail, or back to it.** It asks you to undo only the drops since you left the trail. (hints.stet)
+- **A hint marks a dune "(with hints)" unless it has all three stars.** The mark never goes away, and marking changes nothing else. That Hint and watching a friend's game make the mark, and save nothing more, is only tested. (progress.stet)
+- **Finish keeps your drops, and changes none of your score, words, stars, Best, best game or hint mark.** Each letter takes the lowest stack that it doesn't pass over, or the first of those that are as low. That it only passes over stacks where it would make a word, that all of your letters get laid, and when Finish is disabled are only tested. (leftovers.stet, progress.stet)
+
+### Replays and links
+
+- **Watch best, Next drop, Back and Close save nothing.** It's only tested that the same goes for opening a link, for leaving a replay by opening another dune, and for the stacks, Undo, Reset, Hint and Finish in a replay. (session.stet)
+- **A link's game reads back as the same day, dune and drops,** on its own day or any later one. No link is accepted for a day that hasn't come, or with no drops or more than five. Which other links are refused, and that everyone is dealt the same dune for a link, are only tested. (link.stet)
 
 ## What's checked as it runs
 
