@@ -1,5 +1,15 @@
-import test_tabs { BrowserTab, open_tab, wait }
+import json
+import random
+import test_tabs { BrowserTab, css, open_tab, wait }
+import time { Date }
+import ./day { Stage }
+import ./deal { deal }
+import ./game { Game }
+import ./goals { Goal }
+import ./grid { Cell, name_of }
+import ./leftovers { with_leftovers }
 import ./player { card, challenge, open_dune, play, score, stars_on_tabs }
+import ./progress { Progress, Record }
 
 with test_tabs
 
@@ -66,4 +76,113 @@ test "a drop that can't be saved brings the warning back" {
   expect not tab.is_visible(warning)
   tab.reload()
   expect score(tab) == "339, Best 339"
+}
+
+// Below, three tabs play today's dunes while storage fills and empties. A plain model keeps the
+// moves that each tab hasn't saved, and makes them on top of the save.
+const today = Date { year: 2027, month: 3, day: 1 }
+
+type Move = reach(List<Cell>) | mark
+
+data Seat { tab: BrowserTab, stage: Stage = :dawn, unsaved: List<(Stage, Move)> = [] }
+
+// What this tab should show of a dune, and what its next save should hold.
+fn Seat.record(self, saved: [Record], stage: Stage) -> Record {
+  dealt = deal(today, stage)
+  var record = saved[Int(stage)]
+  for (played_on, move) in @unsaved {
+    if played_on != stage { continue }
+    match move {
+      :mark => record.had_hint = true
+      :reach(drops) => {
+        game = Game.replay(dealt.puzzle, drops)
+        record.drops = drops
+        if game.score() > record.best { record.best_drops = drops }
+        record.best = max(record.best, u32(game.score()))
+        record.stars =
+          Goal.all.filter(goal => record.stars.has(goal) or goal.is_met(game.finds, dealt.par))
+      }
+    }
+  }
+
+  record
+}
+
+// Returns false if the move that was drawn can't be made.
+fn Seat.make_move(edit self, saved: [Record], edit rng: random.Rng) -> Bool {
+  (dealt, record) = (deal(today, @stage), @record(saved, @stage))
+  var drops = copy record.drops
+  match rng.below(10) {
+    0..=5 if drops.size < 5 => {
+      cell: Cell = if rng.below(3) > 0 { dealt.trail[drops.size] } else { rng.below(25) }
+      play(@tab, name_of(cell))
+      drops.push(cell)
+    }
+    6 if drops != dealt.trail => {
+      @tab.press("h")
+      if record.stars.size < 3 { @unsaved.push((@stage, :mark)) }
+    }
+    7 if 0 < drops.size < 5 => {
+      @tab.press("f")
+      drops = with_leftovers(dealt.puzzle, drops)
+    }
+    8 if drops.size > 0 => {
+      @tab.press("u")
+      _ = drops.pop()
+    }
+    0..=5 | 9 if drops.size > 0 => {
+      @tab.press("r")
+      drops.clear()
+    }
+    else => return false
+  }
+
+  if drops != record.drops { @unsaved.push((@stage, :reach(drops))) }
+  true
+}
+
+fn Seat.check_screen(self, saved: [Record]) {
+  record = @record(saved, @stage)
+  game = Game.replay(deal(today, @stage).puzzle, record.drops)
+  expect score(@tab) == "{game.score()}" + if record.best > 0 { ", Best {record.best}" } else { "" }
+  expect @tab.count(css(".hand .tile")) == 5 - record.drops.size
+  expect stars_on_tabs(@tab) == Stage.all.map(stage => @record(saved, stage).stars.size)
+}
+
+fn stored_records(tab: BrowserTab) -> List<Record> {
+  progress = json.decode<Progress>(tab.stored(:local, "progress") else "\{}")
+  Stage.all.map(stage => progress.record(today, stage))
+}
+
+test "whenever storage is full, each move is saved or warned of, and no tab undoes what another won" {
+  set_time_limit(400s)
+  var rng = random.new(each(1, 2, 3)), saved = List.filled(3, Record {})
+  var seats = List.filled_by(3, _ => Seat { tab: open_tab("/") })
+  var is_full = true, late_saves = 0
+  for turn in 0..100 {
+    if rng.below(7) == 0 { is_full = not is_full }
+    edit seat = seats[rng.below(3)]
+    seat.tab.set_storage_full(is_full)
+    if seat.tab.is_visible(warning) and rng.below(2) == 0 { seat.tab.click("Dismiss") }
+    was_behind = not seat.unsaved.is_empty()
+    if rng.below(5) == 0 {
+      seat.stage = Stage.all[rng.below(3)]
+      open_dune(seat.tab, seat.stage.name)
+    } else if seat.make_move(saved, edit rng) {
+      if seat.tab.is_visible(warning) {
+        expect is_full
+      } else {
+        saved = Stage.all.map(stage => seat.record(saved, stage))
+        seat.unsaved.clear()
+        if was_behind { late_saves += 1 }
+      }
+    }
+
+    wait(10ms)
+    expect (turn, stored_records(seat.tab)) == (turn, saved)
+    for each_seat in seats { each_seat.check_screen(saved) }
+  }
+
+  // The walk got far enough to matter.
+  expect late_saves >= 5
 }
