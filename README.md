@@ -32,6 +32,15 @@ A dune has three stars: one for booming its buried word, one for booming five wo
 - The day changes at your own midnight, and a game that's open stays open. If the clock is set back to before its day, Previous day and Today both open today, and the later days' progress is kept for when they come.
 - If one dune's saved record is damaged, only that dune starts afresh. If the save can't be read at all, they all do. The page says nothing of it, but keeps the old text in storage, as "progress.replaced" or "progress.unread". A browser that's killed can lose its last minute of play.
 
+## When a save fails
+
+- Play that the page shows is either saved, or you're told that it isn't, unless the browser is killed. Each move that can't be saved brings up "Your changes couldn't be saved on this device.", even if you've dismissed it before. It goes when a move is saved.
+- The tab holds on to its unsaved play until it's closed or reloaded. Once there's room, its next drop, Undo, Reset, Hint, Finish or Play from here saves all of it, on every dune.
+- What other tabs save meanwhile stays, and shows in this tab too. No tab's save lowers a Best or takes away a star that another has saved.
+- Where both played a dune, it keeps the higher Best with its best game, and every star and hint mark from either. In a tie, the best game that was saved first stays.
+- **The game under way is that of the tab that saves last.** So a tab goes on showing its own unsaved game, whatever another plays on that dune. A hint alone doesn't make a game its own.
+- A browser has no lock on its storage, so if two tabs save within a few milliseconds of each other, one of the two moves can be lost without a warning.
+
 ## Finishing early
 
 - Finish, or F, lays the letters that are left on the dune, in their order. Each goes on the stack that's lowest at that moment. An empty cell is lowest of all, and a tie goes to the first in reading order.
@@ -79,6 +88,7 @@ These rules hold for every dune and every drop, with either word list, unless th
 
 - **A drop, Undo or Reset never lowers your Best or takes away a star,** and changing one dune's saved record leaves the other records alone. (progress.stet)
 - **A best game scores exactly your Best,** and ends with a drop that scored. Only a higher score replaces it, and a game that beats all before it always does. If a save has a Best but no best game, a game that equals it is kept. (progress.stet, game.stet)
+- **Joining a tab's unsaved play to the save loses no Best, star or hint mark from either.** A dune's two records give the higher Best, with its best game. It's only tested that the page holds on to every unsaved move, joins them to the newest save, chooses the game under way, and warns you. (progress.stet, unsaved.stet)
 - **A hint leads along the fox's trail, or back to it.** It asks you to undo only the drops since you left the trail. (hints.stet)
 - **A hint marks a dune "(with hints)" unless it has all three stars.** The mark never goes away, and marking changes nothing else. That Hint and watching a friend's game make the mark, and save nothing more, is only tested. (progress.stet)
 - **Finish keeps your drops, and changes none of your score, words, stars, Best, best game or hint mark.** Each letter takes the lowest stack that it doesn't pass over, or the first of those that are as low. That it only passes over stacks where it would make a word, that all of your letters get laid, and when Finish is disabled are only tested. (leftovers.stet, progress.stet)
@@ -101,7 +111,7 @@ The dealer checks on every deal that the fox's trail earns all three stars, and 
 - That Undo after a Reset gives back just the game that was there, and when that offer ends.
 - That past dunes stay as they were (see The code).
 - The animation: that each letter ends up where the rules put it, and that no word is listed early.
-- The page: its figures and lists, some of the canvas's pixels, the mouse, touch and keys, interrupted avalanches, damaged saves, midnight, a clock that's set back, Finish, replays, links, saves from before there were best games, what a phone has in view, and that the tabs leave the title clear, at widths from 320 to 1280. In sitting.tests, two tabs take turns at playing, finishing and watching, and are compared with a plain record of what was played.
+- The page: its figures and lists, some of the canvas's pixels, the mouse, touch and keys, interrupted avalanches, damaged saves, midnight, a clock that's set back, Finish, replays, links, saves from before there were best games, what a phone has in view, and that the tabs leave the title clear, at widths from 320 to 1280. In sitting.tests, two tabs take turns at playing, finishing and watching, and are compared with a plain record of what was played. In saved.tests, three do so while storage fills and empties.
 
 Nobody has listened to the sound, or tried the page with a screen reader. The word list has about 6,300 words and was written by hand, so it lacks some real ones.
 
@@ -112,11 +122,11 @@ It's all in site/src.
 | Part | Files |
 |-|-|
 | The rules, with no vars or views | grid, dune, words, reading, turn, energy, scoring, game, goals, leftovers |
-| The daily puzzle | day, deal, clue, hints, progress, replay, link, report |
-| The state | session, invitation, playback, calendar, sound |
+| The daily puzzle | day, deal, clue, hints, progress, unsaved, replay, link, report |
+| The state | session, saved, invitation, playback, calendar, sound |
 | The canvas | acts, motion and scene work out what to show, on layout's measures. paint, stones, marks and brush draw it |
-| The views | app, masthead, board, hand, mirage, controls, stars, tally, finish, watching, challenge, help, desert, with wording for their sentences |
+| The views | app, masthead, board, hand, mirage, controls, stars, tally, finish, watching, challenge, help, warning, desert, with wording for their sentences |
 
 A saved game is a list of drops, and so is a link, so a change to the dealer, the rules or the word list changes people's past days and links too. So deal.tests pins every dune of 2027 and a few later days', each with a game played on it, and words.tests pins both word lists. Make such a change apply only to days that haven't come yet, as `word_list_of` in day.stet does.
 
-The page uses Stet's look, icons, tabs, dialog, toasts and shortcuts. It leaves extra/undo, since Undo only has to shorten the saved list of drops or put one list back, and widgets/list_keys, which moves along a list and not over a grid. It leaves widgets/tooltips too, since the mirage has a panel of its own that a finger can use.
+The page uses Stet's look, icons, tabs, dialog, toasts and shortcuts. It leaves extra/undo, since Undo only has to shorten the saved list of drops or put one list back, and widgets/list_keys, which moves along a list and not over a grid. It leaves widgets/tooltips too, since the mirage has a panel of its own that a finger can use. The warning of a failed save is the page's own, since Stet's notice stays dismissed while saves go on failing, and a plain toast can't be taken down once one works.

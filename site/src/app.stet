@@ -12,6 +12,7 @@ import ./mirage { Mirage }
 import ./session
 import ./stars { Goals }
 import ./tally { Finds, Ledger }
+import ./warning { Warning }
 
 with LocalDate = DeviceDate {}
 
@@ -27,6 +28,7 @@ view Page() {
       </tabs.Panel>
     </main>
     <Help/>
+    <Warning/>
     <toasts.ToastList/>
   </div>
 }

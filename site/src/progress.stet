@@ -86,6 +86,28 @@ pub fn Record.finish(edit self, puzzle: Puzzle) {
   @drops = with_leftovers(puzzle, @drops)
 }
 
+// Adds what `other` has won on the same dune. The try that's under way stays.
+pub fn Record.merge(edit self, puzzle: Puzzle, other: Record) {
+  claim @drops == old @drops and @best == max(old @best, other.best)
+  claim @had_hint == (old @had_hint or other.had_hint)
+  claim every goal: Goal {
+    @stars.has(goal) == ((old @stars).has(goal) or other.stars.has(goal))
+  }
+
+  // The higher Best comes with its game. In a tie, the game that was here stays.
+  claim if @best == old @best and (old self).best_game(puzzle) is some(kept) {
+    @best_game(puzzle) == kept
+  } else if @best == other.best and other.best_game(puzzle) is some(kept) {
+    @best_game(puzzle) == kept
+  }
+
+  @best_drops = if other.best > @best { none } else { @best_game(puzzle) }
+  if @best_drops is none and other.best >= @best { @best_drops = other.best_game(puzzle) }
+  @best = max(@best, other.best)
+  @stars = Goal.all.filter(goal => @stars.has(goal) or other.stars.has(goal))
+  @had_hint = @had_hint or other.had_hint
+}
+
 // Whether nothing has been played since `earlier` was reset. A hint isn't play.
 pub fn Record.is_reset_of(self, earlier: Record) -> Bool {
   @drops.is_empty() and @best == earlier.best and @star_count() == earlier.star_count()

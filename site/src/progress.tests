@@ -132,3 +132,22 @@ test "finishing adds drops, and leaves the rest of any record as it was" (
   expect after.best == before.best and after.best_game(puzzle) == before.best_game(puzzle)
   expect after.stars == before.stars and after.had_hint == before.had_hint
 }
+
+test "a merge keeps the higher Best with its game, and in a tie the game that was there" {
+  puzzle = dawn()
+  (first, second): (List<Cell>, List<Cell>) = ([23, 12, 0, 23, 6], [23, 12, 1, 23, 6])
+  other = Record { best: 339, best_drops: second }
+
+  // The last three are from before there were best games, or have one that's damaged.
+  for (record, kept) in [
+    (Record { drops: [23], best: 186, best_drops: [23] }, second),
+    (Record { best: 339, best_drops: first }, first),
+    (Record { drops: first, best: 339 }, first),
+    (Record { best: 339 }, second),
+    (Record { best: 339, best_drops: [23] }, second),
+  ] {
+    var merged = copy record
+    merged.merge(puzzle, other)
+    expect merged == Record { drops: record.drops, best: 339, best_drops: kept }
+  }
+}

@@ -1,5 +1,4 @@
 // The dune that's open, and what the player is doing with it.
-import storage
 import time { Date }
 import ./acts { acts_of }
 import ./calendar
@@ -11,26 +10,21 @@ import ./grid { Cell }
 import ./hints { hint_for }
 import ./invitation
 import ./playback
-import ./progress { Progress, Record, read_progress }
+import ./progress { Progress, Record }
 import ./replay { Replay }
+import ./saved
 
-live saved = storage.slot(
-  "progress",
-  Progress {},
-  from_text: read_progress,
-  on.outside_change: follow_other_tab(),
-)
-
-fn follow_other_tab() {
+pub fn follow_other_tab() {
   // What's being played out here may no longer lead to the saved game.
   if @replay is none { playback.skip() }
-  if @before_reset is some(earlier) and not @saved.value.record(@day, @stage).is_reset_of(earlier) {
+  if @before_reset is some(earlier)
+      and not saved.progress.record(@day, @stage).is_reset_of(earlier) {
     @before_reset = none
   }
 }
 
 pub var day = invitation.link?.day else calendar.today
-pub var stage = invitation.link?.stage else @saved.value.latest_stage(@day)
+pub var stage = invitation.link?.stage else saved.progress.latest_stage(@day)
 
 // The cell whose drop is being previewed. A finger can't hover, so it aims with a first tap.
 pub data Aim { cell: Cell, is_tapped: Bool = false }
@@ -42,7 +36,7 @@ pub var replay: Replay? = none
 pub live dealt = deal(@day, @stage)
 
 pub live game =
-  Game.replay(@dealt.puzzle, @replay?.drops_so_far() else @saved.value.record(@day, @stage).drops)
+  Game.replay(@dealt.puzzle, @replay?.drops_so_far() else saved.progress.record(@day, @stage).drops)
 
 // A friend's game shows on its own dune alone.
 live friends_drops = if invitation.link is some(link)
@@ -85,7 +79,7 @@ pub live can_finish = @replay is none and not @game.drops.is_empty() and not @ga
 // The panels keep pace with the playback, so that they don't give away how a drop ends.
 var progress_before_drop = Progress {}
 live is_own_drop_playing = playback.act is not none and @replay is none
-pub live shown_progress = if @is_own_drop_playing { @progress_before_drop } else { @saved.value }
+pub live shown_progress = if @is_own_drop_playing { @progress_before_drop } else { saved.progress }
 pub live shown_record = @shown_progress.record(@day, @stage)
 pub live shown_best_game = @shown_record.best_game(@dealt.puzzle)
 pub live shown_dune = playback.act?.before else @game.dune
@@ -114,7 +108,7 @@ fn drop(cell: Cell) {
   outcome = played.drop(cell) else return
   @is_hinting = false
   @before_reset = none
-  @progress_before_drop = @saved.value
+  @progress_before_drop = saved.progress
   save(played)
   playback.perform(acts_of(outcome))
 }
@@ -130,7 +124,7 @@ pub fn undo() {
 
 pub fn start_over() {
   if @replay is not none { return }
-  if not @game.drops.is_empty() { @before_reset = @saved.value.record(@day, @stage) }
+  if not @game.drops.is_empty() { @before_reset = saved.progress.record(@day, @stage) }
   go_back_to([])
 }
 
@@ -140,18 +134,16 @@ fn go_back_to(drops: [Cell]) {
 }
 
 fn save(played: Game) {
-  (on_day, at_stage, met) = (@day, @stage, goals_met(played.finds, @dealt.par))
-  @saved.change(
-    it => it.change(on_day, at_stage, record => record.update(played.puzzle, played.drops, met))
-  )
+  met = goals_met(played.finds, @dealt.par)
+  saved.change(@day, @stage, played.puzzle, it => it.update(played.puzzle, played.drops, met))
 }
 
 pub fn finish() {
   if not @can_finish { return }
   playback.skip()
   @is_hinting = false
-  (on_day, at_stage, puzzle) = (@day, @stage, @dealt.puzzle)
-  @saved.change(it => it.change(on_day, at_stage, record => record.finish(puzzle)))
+  puzzle = @dealt.puzzle
+  saved.change(@day, @stage, puzzle, it => it.finish(puzzle))
 }
 
 pub fn ask_for_hint() {
@@ -163,15 +155,14 @@ pub fn ask_for_hint() {
 }
 
 fn note_hint() {
-  (on_day, at_stage) = (@day, @stage)
-  @saved.change(it => it.change(on_day, at_stage, record => record.note_hint()))
+  saved.change(@day, @stage, @dealt.puzzle, it => it.note_hint())
 }
 
 pub fn watch_best() {
   claim never uses Storage.set
 
   // A drop that's still playing out may have made a better game than the one that's shown.
-  drops = @saved.value.record(@day, @stage).best_game(@dealt.puzzle) else return
+  drops = saved.progress.record(@day, @stage).best_game(@dealt.puzzle) else return
   watch(Replay(drops, true))
 }
 
@@ -230,7 +221,7 @@ pub fn open_day(chosen: Date) {
   if not (first_day <= chosen <= calendar.today) { return }
   leave_dune()
   @day = chosen
-  open_stage(@saved.value.latest_stage(chosen))
+  open_stage(saved.progress.latest_stage(chosen))
 }
 
 fn leave_dune() {

@@ -2,8 +2,9 @@
 import browser
 import storage
 import ./acts { Act }
+import ./warning
 
-live muted = storage.slot("muted", false)
+live muted = storage.slot("muted", false, shows_notice: false)
 pub live is_on = not @muted.value
 
 // A browser allows sound only after a click or a key press, so this is made for the first drop.
@@ -11,7 +12,10 @@ var audio: AudioContext? = none
 
 data Note { pitch: F64, seconds: F64, volume: F64, delay: F64 = 0.0, attack: F64 = 0.005 }
 
-pub fn toggle() { @muted.set(@is_on) }
+pub fn toggle() {
+  @muted.set(@is_on)
+  warning.note_save(:sound, @muted.has_failed)
+}
 
 pub fn play(act: Act) {
   if not @is_on { return }

@@ -1,6 +1,6 @@
 import json
 import random
-import test_tabs { BrowserTab, css, open_tab, wait }
+import test_tabs { BrowserTab, css, open_tab, role, wait }
 import time { Date }
 import ./day { Stage }
 import ./deal { deal }
@@ -13,7 +13,7 @@ import ./progress { Progress, Record }
 
 with test_tabs
 
-const warning = "Your changes couldn't be saved on this device."
+const not_saved = "Your changes couldn't be saved on this device."
 
 // D5 is saved and C3 isn't. The warning has been dismissed, and storage is still full.
 fn open_and_fail() -> BrowserTab {
@@ -21,9 +21,9 @@ fn open_and_fail() -> BrowserTab {
   play(tab, "D5")
   tab.set_storage_full(true)
   play(tab, "C3")
-  expect tab.is_visible(warning)
+  expect tab.is_visible(not_saved)
   tab.click("Dismiss")
-  expect not tab.is_visible(warning)
+  expect not tab.is_visible(not_saved)
   tab
 }
 
@@ -36,7 +36,7 @@ test "once there's room, a move saves this tab's play, and keeps another's on an
   play(other, "C3")
   play(tab, "A1 D5 B2")
   open_dune(tab, "noon")
-  expect score(tab) == "20, Best 20" and not tab.is_visible(warning)
+  expect score(tab) == "20, Best 20" and not tab.is_visible(not_saved)
 
   tab.reload()
   expect score(tab) == "20, Best 20"
@@ -69,13 +69,36 @@ test "a drop that can't be saved brings the warning back" {
   set_time_limit(120s)
   tab = open_and_fail()
   play(tab, "A1")
-  expect tab.is_visible(warning)
+  expect tab.is_visible(not_saved)
   tab.set_storage_full(false)
   tab.click("Dismiss")
   play(tab, "D5 B2")
-  expect not tab.is_visible(warning)
+  expect not tab.is_visible(not_saved)
   tab.reload()
   expect score(tab) == "339, Best 339"
+}
+
+test "the warning goes once a move has been saved, and the sound's setting shares it" {
+  tab = open_and_fail()
+  tab.click("Turn sound off")
+  expect tab.texts(role(:alert)) == ["{not_saved} Dismiss"]
+  play(tab, "A1")
+  expect tab.count(role(:alert)) == 1
+  tab.set_storage_full(false)
+  tab.click("Turn sound on")
+  expect tab.is_visible(not_saved)
+  tab.click("Undo")
+  expect not tab.is_visible(not_saved)
+}
+
+test "a late save keeps what another tab saved while this one was frozen" {
+  tab = open_and_fail()
+  tab.set_storage_full(false)
+  theirs = `{"records":{"2027-03-01 dawn":{"best":400,"stars":["par"]}}}`
+  tab.store(:local, "progress", theirs, is_heard: false)
+  tab.click("Undo")
+  tab.reload()
+  expect score(tab) == "186, Best 400" and stars_on_tabs(tab) == [3, 0, 0]
 }
 
 // Below, three tabs play today's dunes while storage fills and empties. A plain model keeps the
@@ -150,8 +173,8 @@ fn Seat.check_screen(self, saved: [Record]) {
 }
 
 fn stored_records(tab: BrowserTab) -> List<Record> {
-  progress = json.decode<Progress>(tab.stored(:local, "progress") else "\{}")
-  Stage.all.map(stage => progress.record(today, stage))
+  decoded = json.decode<Progress>(tab.stored(:local, "progress") else "\{}")
+  Stage.all.map(stage => decoded.record(today, stage))
 }
 
 test "whenever storage is full, each move is saved or warned of, and no tab undoes what another won" {
@@ -163,13 +186,13 @@ test "whenever storage is full, each move is saved or warned of, and no tab undo
     if rng.below(7) == 0 { is_full = not is_full }
     edit seat = seats[rng.below(3)]
     seat.tab.set_storage_full(is_full)
-    if seat.tab.is_visible(warning) and rng.below(2) == 0 { seat.tab.click("Dismiss") }
+    if seat.tab.is_visible(not_saved) and rng.below(2) == 0 { seat.tab.click("Dismiss") }
     was_behind = not seat.unsaved.is_empty()
     if rng.below(5) == 0 {
       seat.stage = Stage.all[rng.below(3)]
       open_dune(seat.tab, seat.stage.name)
     } else if seat.make_move(saved, edit rng) {
-      if seat.tab.is_visible(warning) {
+      if seat.tab.is_visible(not_saved) {
         expect is_full
       } else {
         saved = Stage.all.map(stage => seat.record(saved, stage))
