@@ -33,6 +33,14 @@ async function drop(tab, cell) {
   for (let press = 0; press < 2; press++) await tab.click(`#cell-${cell}`)
 }
 
+// Presses a button in each part of the page by turns, and then a stack, to skip any drop.
+function pressSomething(step) {
+  const parts = [".cells", ".controls, .replay", ".cells", ".friend, .goals", ".replay, .stages"]
+  const buttons = document.querySelectorAll(`:is(${parts[step % parts.length]}) button:enabled`)
+  buttons[step * 7 % buttons.length]?.click()
+  document.querySelector(`#cell-${step * 7 % 25}`).click()
+}
+
 const textOf = (tab, selector) => tab.run(it => document.querySelector(it).textContent, selector)
 
 await withTab("2027-03-01", async tab => {
@@ -47,4 +55,11 @@ await withTab("2027-03-01", async tab => {
   await checkComesBack(tab, "a replay")
   assert.equal(await textOf(tab, "#replay-count"), "Drop 0 of 1")
   assert.equal(await textOf(tab, ".mirage h2"), "Mirage: T on D5")
+
+  // Then the graphics restart after each step of a walk, whatever that has left on any canvas.
+  await tab.visit("/?game=60-dawn-usila")
+  for (let step = 0; step < 40; step++) {
+    await checkComesBack(tab, `the page before step ${step}`)
+    await tab.run(pressSomething, step)
+  }
 })
