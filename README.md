@@ -4,7 +4,7 @@ A daily puzzle for people who enjoy chain reactions. Drop letters onto stacks of
 
     stet run --watch    # serves it at http://127.0.0.1:8080 (needs Node 22.15 or later)
     stet prove          # proves the claims
-    stet test           # runs the tests, most of the page's in Chromium
+    stet test           # runs the tests, most of the page's in Chromium, and with --scripts those in test/
     stet release        # writes the site to site/dist
 
 It's written in Stet, whose web pages are experimental. It has only been tried in Chromium.
@@ -30,6 +30,7 @@ A dune has three stars: one for booming its buried word, one for booming five wo
 - A hint adds "(with hints)" to the dune's line in the copied result, unless the dune already has all three stars. A mark that's there stays.
 - A streak is a run of days that each have a star. Days that are played late count, so a broken streak can be mended.
 - The day changes at your own midnight, and a game that's open stays open. If the clock is set back to before its day, Previous day and Today both open today, and the later days' progress is kept for when they come.
+- If the browser restarts its graphics, the dune comes back by itself as it was, in your game or a replay, with any preview.
 - If one dune's saved record is damaged, only that dune starts afresh. If the save can't be read at all, they all do. The page says nothing of it, but keeps the old text in storage, as "progress.replaced" or "progress.unread". A browser that's killed can lose its last minute of play.
 
 ## When a save fails
@@ -112,12 +113,13 @@ The dealer checks on every deal that the fox's trail earns all three stars, and 
 - That past dunes stay as they were (see The code).
 - The animation: that each letter ends up where the rules put it, and that no word is listed early.
 - The page: its figures and lists, some of the canvas's pixels, the mouse, touch and keys, interrupted avalanches, damaged saves, midnight, a clock that's set back, Finish, replays, links, saves from before there were best games, what a phone has in view, and that the tabs leave the title clear, at widths from 320 to 1280. In sitting.tests, two tabs take turns at playing, finishing and watching, and are compared with a plain record of what was played. In saved.tests, three do so while storage fills and empties.
+- That the dune is drawn again after the browser has blanked its canvas. A page test can't set that up, so a script in test/ drives the built site, and stands in for the browser's part.
 
 Nobody has listened to the sound, or tried the page with a screen reader. The word list has about 6,300 words and was written by hand, so it lacks some real ones.
 
 ## The code
 
-It's all in site/src.
+It's all in site/src, apart from the scripts in test/.
 
 | Part | Files |
 |-|-|

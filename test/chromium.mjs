@@ -35,13 +35,13 @@ function connect(browser) {
 }
 
 // Runs `steps` on a tab whose date is `today`. Chromium and the server are gone afterward.
-export async function withTab(today, steps, flags = []) {
+export async function withTab(today, steps) {
   const server = createServer(serveFile)
   await new Promise(resolve => server.listen(0, "127.0.0.1", resolve))
   const profile = mkdtempSync(join(tmpdir(), "dune-"))
   const browser = spawn(
     process.env.CHROME_PATH ?? "chromium",
-    ["--headless", "--no-sandbox", "--remote-debugging-pipe", `--user-data-dir=${profile}`, ...flags],
+    ["--headless", "--no-sandbox", "--disable-gpu", "--remote-debugging-pipe", `--user-data-dir=${profile}`],
     { stdio: ["ignore", "ignore", "ignore", "pipe", "pipe"], timeout: 300_000 },
   )
   const closed = new Promise(resolve => browser.on("close", resolve))

@@ -20,8 +20,11 @@ pub view Board() {
     at_rest(session.game.dune)
   }
 
+  // A browser that restarts its graphics gives the canvas back blank.
+  var times_restored = 0
+
   task repaint {
-    restart on @scene
+    restart on @scene, @times_restored
 
     await next_draw()
     pen = document.element("canvas#dune").get_context("2d") else return
@@ -34,6 +37,7 @@ pub view Board() {
       width={canvas_size * sharpness}
       height={canvas_size * sharpness}
       aria-hidden="true"
+      on.mount={element.on_contextrestored(_ => @times_restored += 1)}
     ></canvas>
     <Cells/>
     if session.replay is none {

@@ -31,7 +31,9 @@ pub fn Unsaved.added_to(self, stored: Progress) -> Progress {
     result.records.get(key) is some(now) and keeps_winnings(now, record)
   }
 
-  claim every dune, entry in @entries { keeps_winnings(result.record(dune.0, dune.1), entry.record) }
+  claim every dune, entry in @entries {
+    keeps_winnings(result.record(dune.0, dune.1), entry.record)
+  }
 
   var progress = stored
   for dune, entry in @entries {
