@@ -1,6 +1,6 @@
-import test_tabs { css, wait }
+import test_tabs { css, open_tab, wait }
 import ./grid { name_of }
-import ./player { card, cell, drop_on, resume, stack_at }
+import ./player { card, cell, drop_on, play, resume, stack_at, the_339 }
 
 with test_tabs
 
@@ -82,3 +82,24 @@ test "the copied result has each dune's best, and owns up to hints" {
 }
 
 expect verdict(350, 339) == "You outfoxed the fox by 11."
+
+test "a second Enter or Space on Try again drops nothing, but one that comes later does" {
+  key = each("enter", "space")
+  tab = open_tab("/")
+  fresh = stack_at(tab, "C3")
+  play(tab, the_339)
+  tab.press_in("Try again", key)
+  wait(100ms)
+  tab.press(key)
+  expect stack_at(tab, "C3") == fresh and tab.count(css(".hand .tile")) == 5
+  tab.click("Undo")
+  expect card(tab).get(1) == "339 points"
+
+  tab.press_in("Try again", key)
+  wait(1s)
+  tab.press(key)
+  wait(100ms)
+  tab.press(key)
+  expect tab.texts(css(".hand .tile")) == ["K", "R", "A", "I"]
+  expect tab.stored(:local, "progress")?.contains(`"drops":[12]`) == true
+}

@@ -1,5 +1,7 @@
 import test_tabs { BrowserTab, css, open_blank_tab, open_tab, wait }
-import ./player { cell, drop_on, is_playing, open_dune, score, stack_at, stars_on_tabs }
+import ./player {
+  cell, drop_on, is_playing, open_dune, play, score, stack_at, stars_on_tabs, the_339,
+}
 
 with test_tabs
 
@@ -83,6 +85,19 @@ test "Undo after Try again brings back the result card, until a reload" {
   tab.click("Try again")
   tab.reload()
   expect tab.is_disabled("Undo")
+}
+
+test "holding U counts as one press" {
+  tab = open_tab("/")
+  play(tab, the_339)
+  tab.press("r")
+  for left in [List<Text>(), ["I"]] {
+    tab.key_down("u")
+    for _ in 0..8 { tab.key_repeat("u") }
+    tab.key_up("u")
+    expect tab.texts(css(".hand .tile")) == left
+    expect score(tab) == if left.is_empty() { "339, Best 339" } else { "329, Best 339" }
+  }
 }
 
 // The Reset comes while the second drop is still playing out.
