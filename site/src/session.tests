@@ -1,6 +1,6 @@
 import test_tabs { BrowserTab, css, open_blank_tab, open_tab, wait }
 import ./player {
-  cell, drop_on, is_playing, open_dune, play, score, stack_at, stars_on_tabs, the_339,
+  cell, drop_on, is_playing, open_dune, play, resume, score, stack_at, stars_on_tabs, the_339,
 }
 
 with test_tabs
@@ -221,4 +221,49 @@ test "the game goes on when nothing can be saved" {
   drop_on(tab, "C3")
   drop_on(tab, "A1")
   expect tab.texts(css(".hand .tile")) == ["R", "A", "I"]
+}
+
+// Holds a key for two seconds, as a keyboard repeats it.
+fn hold(tab: BrowserTab, key: Str) {
+  tab.key_down(key)
+  for _ in 0..8 {
+    wait(250ms)
+    tab.key_repeat(key)
+  }
+
+  tab.key_up(key)
+}
+
+type Slip = twice | drummed | held | twice_and_held
+
+fn press_clumsily(tab: BrowserTab, key: Str, slip: Slip) {
+  if slip == :held { return hold(tab, key) }
+  tab.press(key)
+  for _ in 0..if slip == :drummed { 4 } else { 1 } {
+    wait(110ms)
+    if slip == :twice_and_held { hold(tab, key) } else { tab.press(key) }
+  }
+}
+
+test "whichever keys reset and undo, doubling the first or holding either doesn't lose the game" {
+  set_time_limit(240s)
+  (button, key) = each(
+    ("Try again", "enter"),
+    ("Try again", "space"),
+    ("Reset", "enter"),
+    ("Reset", "space"),
+    ("Try again", "r"),
+  )
+  tab = resume(`"2027-03-01 dawn":{"drops":[23,12,0,23,6]}`)
+  tab.set_frame_rate(4)
+  for slip in Slip.all {
+    for undo_key in ["u", "enter", "space"] {
+      tab.focus(button)
+      press_clumsily(tab, key, slip)
+      expect (slip, tab.count(css(".hand .tile"))) == (slip, 5)
+      tab.focus("Undo")
+      hold(tab, undo_key)
+      expect (undo_key, score(tab)) == (undo_key, "339, Best 339")
+    }
+  }
 }
