@@ -27,6 +27,7 @@ A dune has three stars: one for booming its buried word, one for booming five wo
 - A word scores 10, 30 or 60 by its length, plus 1 for each topple in that drop. The first echo counts double, the next triple, and so on. The buried word adds 100 each time that it booms, whether it's spelled with gems or plain tiles, and an echo doesn't multiply that.
 - Two separate clicks on a stack drop two letters. A click while a drop is still playing out only skips to its end.
 - Undo takes back one drop. After Reset, Try again or R, it brings back the whole game at once. That offer lasts until you make a drop, open another dune or day, or reload, or until another tab plays on this dune. A second Reset or a hint doesn't end it. With nothing to take back, Undo is disabled.
+- Enter or Space drops nothing in the half second after you press Try again by key, and nor does one that's held from then. After that, the keys go on from C3. Holding U, or Enter on Undo, counts as one press.
 - A hint adds "(with hints)" to the dune's line in the copied result, unless the dune already has all three stars. A mark that's there stays.
 - A streak is a run of days that each have a star. Days that are played late count, so a broken streak can be mended.
 - The day changes at your own midnight, and a game that's open stays open. If the clock is set back to before its day, Previous day and Today both open today, and the later days' progress is kept for when they come.

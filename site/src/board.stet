@@ -77,7 +77,7 @@ view Cells() {
         on.pointermove={if is_mouse(event) { session.aim_at(cell) }}
         on.focus={@tab_stop = cell}
         on.keyup.tab={session.aim_at(cell)}
-        on.keydown.enter={if event.repeat { event.prevent_default() }}
+        on.keydown={if is_key_too_many(event) { event.prevent_default() }}
         on.keydown.escape={session.stop_aiming()}
         on.keydown.up.prevent={step(cell, :north)}
         on.keydown.right.prevent={step(cell, :east)}
@@ -97,6 +97,17 @@ view Cells() {
 pub fn return_to_dune(event: PointerEvent) {
   Window.focus("cell-{middle}")
   if event.click_count == 0 { session.aim_at(middle) } else { session.stop_aiming() }
+}
+
+// While this runs, Enter and Space don't press a stack.
+pub action hold_off_keys() {
+  restart if running
+
+  await sleep(500ms)
+}
+
+fn is_key_too_many(event: KeyEvent) -> Bool {
+  event.key is "Enter" | " " and (event.repeat or hold_off_keys.running)
 }
 
 fn is_mouse(event: PointerEvent) -> Bool { not event.touch and not event.pen }

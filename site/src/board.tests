@@ -42,6 +42,9 @@ test "with only a keyboard, the mirage is always of the stack that has the focus
     if tab.count(css(".finish")) == 1 {
       tab.press_in(if games % 2 == 0 { "Try again" } else { css(".finish .primary") }, "enter")
       games += 1
+
+      // Until then, Enter and Space drop nothing after Try again.
+      wait(600ms)
     } else {
       for key in strokes[rng.below(strokes.size)].words() { tab.press(key) }
       if is_playing(tab) { tab.press("enter") }

@@ -9,7 +9,11 @@ pub view Controls() {
   live is_watching = session.replay is not none
 
   <div class="controls">
-    <button disabled={@is_watching or not session.can_undo} on.click={session.undo()}>
+    <button
+      disabled={@is_watching or not session.can_undo}
+      on.click={session.undo()}
+      on.keydown.enter={if event.repeat { event.prevent_default() }}
+    >
       <Icon name={icons.undo_2}/>"Undo"
     </button>
     <button

@@ -77,6 +77,9 @@ view Onward() {
       on.click={
         session.start_over()
         return_to_dune(event)
+
+        // One more press would drop a letter, and then Undo couldn't bring the game back.
+        if event.click_count == 0 { board.hold_off_keys() }
       }
     >
       "Try again"

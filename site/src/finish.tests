@@ -1,6 +1,6 @@
 import test_tabs { css, open_tab, wait }
 import ./grid { name_of }
-import ./player { card, cell, drop_on, play, resume, stack_at, the_339 }
+import ./player { card, cell, drop_on, is_playing, play, resume, stack_at, the_339 }
 
 with test_tabs
 
@@ -102,4 +102,24 @@ test "a second Enter or Space on Try again drops nothing, but one that comes lat
   tab.press(key)
   expect tab.texts(css(".hand .tile")) == ["K", "R", "A", "I"]
   expect tab.stored(:local, "progress")?.contains(`"drops":[12]`) == true
+}
+
+test "Try again by key holds off Enter and Space for half a second, and nothing else" {
+  key = each("enter", "space")
+  tab = resume(`"2027-03-01 dawn":{"drops":[23,12,0,23,6]}`)
+  tab.press_in("Try again", "enter")
+  tab.press("right")
+  wait(480ms)
+  tab.press(key)
+  expect tab.texts(css(".mirage h2")) == ["Mirage: T on D3"]
+  wait(40ms)
+  tab.key_down(key)
+  tab.key_repeat(key)
+  tab.key_up(key)
+  expect is_playing(tab)
+
+  tab.press("f")
+  tab.press_in("Try again", key)
+  tab.click(cell("A2"))
+  expect is_playing(tab)
 }

@@ -26,7 +26,7 @@ pub fn open() { @is_open = true }
 
 pub fn hear_key(event: KeyEvent) {
   match @listener.press(event, commands) else return {
-    :undo => session.undo()
+    :undo => if not event.repeat { session.undo() }
     :reset => session.start_over()
     :hint => session.ask_for_hint()
     :finish => session.finish()
