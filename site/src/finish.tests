@@ -123,3 +123,26 @@ test "Try again by key holds off Enter and Space for half a second, and nothing 
   tab.click(cell("A2"))
   expect is_playing(tab)
 }
+
+test "a mended streak counts the days after the open one too" {
+  set_time_limit(120s)
+  streak_of_three = "That's 3 days in a row with a star."
+  tab = open_tab("/")
+  play(tab, "D5")
+  for _ in 0..2 { tab.click("Previous day") }
+  play(tab, "B1")
+  tab.click("Next day")
+  play(tab, "A3")
+  tab.click("Finish")
+  expect card(tab)[1] == "166 points" and card(tab).last() == streak_of_three
+  for button in ["Previous day", "Today"] {
+    tab.click(button)
+    tab.click("Finish")
+    expect card(tab).last() == streak_of_three
+  }
+
+  for _ in 0..3 { tab.click("Previous day") }
+  play(tab, "A1")
+  tab.click("Finish")
+  expect card(tab)[1] == "0 points" and tab.count(css(".streak")) == 0
+}
