@@ -47,3 +47,23 @@ test "a streak counts back across a month's end, and stops at a day with no star
   progress.change(today.plus_days(-2) else never, :dawn, record => record.best = 10)
   expect streak(progress, today) == 2 and streak(Progress {}, today) == 0
 }
+
+test "every day of a run has the run's length for its streak, and a day between runs has none" (
+  runs: [List<Stage>; 4],
+) {
+  var progress = Progress {}, expected = List<Int>()
+  start = Date { year: 2027, month: 12, day: 28 }
+  for run in runs {
+    for stage in run {
+      day = start.plus_days(expected.size) else never
+      progress.change(day, stage, record => record.stars = [:par])
+      expected.push(run.size)
+    }
+
+    expected.push(0)
+  }
+
+  for at, days in expected {
+    expect streak(progress, start.plus_days(at) else never) == days
+  }
+}
