@@ -29,7 +29,7 @@ A dune has three stars: one for booming its buried word, one for booming five wo
 - Undo takes back one drop. After Reset, Try again or R, it brings back the whole game at once. That offer lasts until you make a drop, open another dune or day, or reload, or until another tab plays on this dune. A second Reset or a hint doesn't end it. With nothing to take back, Undo is disabled.
 - Enter or Space drops nothing in the half second after you press Try again by key, and nor does one that's held from then. After that, the keys go on from C3. Holding U, or Enter on Undo, counts as one press.
 - A hint adds "(with hints)" to the dune's line in the copied result, unless the dune already has all three stars. A mark that's there stays.
-- A streak is a run of days that each have a star. Days that are played late count, so a broken streak can be mended.
+- A streak is a run of days that each have a star. Days that are played late count, so a broken streak can be mended. The result card counts the whole run that the open day belongs to, after it as well as before. A day with no star, or a run of one, gets no such line.
 - The day changes at your own midnight, and a game that's open stays open. If the clock is set back to before its day, Previous day and Today both open today, and the later days' progress is kept for when they come.
 - If the browser restarts its graphics, the dune comes back by itself as it was, in your game or a replay, with any preview.
 - If one dune's saved record is damaged, only that dune starts afresh. If the save can't be read at all, they all do. The page says nothing of it, but keeps the old text in storage, as "progress.replaced" or "progress.unread". A browser that's killed can lose its last minute of play.
@@ -109,6 +109,7 @@ The dealer checks on every deal that the fox's trail earns all three stars, and 
 - The score and the stars. Generated games and real dunes are compared after each drop with a plain, separate version of the rules, in model.tests. It covers the waves, where each letter goes, each word with its points, the bonus, and where Finish lays its letters.
 - That the dealer finds a dune at all, for all of 2027 and for random dates. That it has five gems, and that its clue names the right line and number of drops, for the first hundred days and for random dates.
 - That the clue calls the buried word lost just when one of its letters has run out, and asks for a Reset just when its drops are spent.
+- That each day of a streak counts its whole run.
 - That every sound record is read back from a damaged save.
 - That Undo after a Reset gives back just the game that was there, and when that offer ends.
 - That past dunes stay as they were (see The code).

@@ -5,11 +5,13 @@ import ./goals { Goal }
 import ./link { Link }
 import ./progress { Progress, Record }
 
-// How many days in a row, ending with this one, have earned a star.
-pub fn streak(progress: Progress, last: Date) -> Int {
-  var days = 0
-  while last.plus_days(-days) is some(day) and has_star(progress, day) { days += 1 }
-  days
+// How many days in a row have earned a star, in the run that this one belongs to.
+pub fn streak(progress: Progress, open: Date) -> Int {
+  if not has_star(progress, open) { return 0 }
+  var before = 0, after = 0
+  while open.plus_days(-before - 1) is some(day) and has_star(progress, day) { before += 1 }
+  while open.plus_days(after + 1) is some(day) and has_star(progress, day) { after += 1 }
+  before + 1 + after
 }
 
 fn has_star(progress: Progress, day: Date) -> Bool {
