@@ -1,0 +1,29 @@
+#!/usr/bin/env node
+// The header fits a desktop window, where a scroll bar takes some of the width.
+import assert from "node:assert/strict"
+import { withTab } from "./chromium.mjs"
+
+// The parts of the header that overlap another, are cut off, or stick out of the page.
+function misplacedParts() {
+  const parts = [...document.querySelectorAll("h1, .days > *, [role=tab], .tools button")]
+  const overlap = (a, b) =>
+    Math.min(a.right, b.right) - Math.max(a.left, b.left) > 0.01
+    && Math.min(a.bottom, b.bottom) - Math.max(a.top, b.top) > 0.01
+
+  return parts.filter(part => {
+    const box = part.getBoundingClientRect()
+    return box.left < 0
+      || box.right > document.documentElement.clientWidth
+      || part.scrollWidth > part.clientWidth
+      || parts.some(other => other !== part && overlap(box, other.getBoundingClientRect()))
+  }).map(part => part.ariaLabel ?? part.textContent)
+}
+
+await withTab("2027-12-30", async tab => {
+  await tab.resize(320, 600)
+  await tab.visit("/?game=328-dawn-a")
+  await tab.waitFor(".today")
+  assert.equal(await tab.run(() => document.documentElement.clientWidth), 305)
+  assert.equal(await tab.run(() => document.querySelector(".date").innerText), "No. 328 · Nov 24, 2027")
+  assert.deepEqual(await tab.run(misplacedParts), [])
+})
