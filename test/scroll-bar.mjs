@@ -27,3 +27,23 @@ await withTab("2027-12-30", async tab => {
   assert.equal(await tab.run(() => document.querySelector(".date").innerText), "No. 328 · Nov 24, 2027")
   assert.deepEqual(await tab.run(misplacedParts), [])
 })
+
+// So it does at any width, with a date that's as long, and with one whose number has grown.
+await withTab("2029-12-30", async tab => {
+  const widerLayouts = [705, 833, 961]
+  const widths = [...Array.from({ length: 60 }, (_, at) => 320 + 8 * at), ...widerLayouts]
+  const misplaced = []
+  for (const number of [328, 1059]) {
+    await tab.visit(`/?game=${number}-dawn-a`)
+    await tab.waitFor(".today")
+    for (const height of [390, 600]) {
+      for (const width of widths) {
+        await tab.resize(width, height)
+        const parts = await tab.run(misplacedParts)
+        if (parts.length > 0) misplaced.push(`No. ${number} at ${width} by ${height}: ${parts}`)
+      }
+    }
+  }
+
+  assert.deepEqual(misplaced, [])
+})
