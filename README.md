@@ -115,7 +115,7 @@ The dealer checks on every deal that the fox's trail earns all three stars, and 
 - That past dunes stay as they were (see The code).
 - The animation: that each letter ends up where the rules put it, and that no word is listed early.
 - The page: its figures and lists, some of the canvas's pixels, the mouse, touch and keys, interrupted avalanches, damaged saves, midnight, a clock that's set back, Finish, replays, links, saves from before there were best games, what a phone has in view, and that the tabs leave the title clear, at widths from 320 to 1280. In sitting.tests, two tabs take turns at playing, finishing and watching, and are compared with a plain record of what was played. In saved.tests, three do so while storage fills and empties.
-- That the dune is drawn again after the browser has blanked its canvas. A page test can't set that up, so a script in test/ drives the built site, and stands in for the browser's part.
+- That the dune is drawn again after its canvas has been blanked, and that the header's parts keep clear of one another beside a scroll bar. A page test can set up neither, so the scripts in test/ drive the built site.
 
 Nobody has listened to the sound, or tried the page with a screen reader. The word list has about 6,300 words and was written by hand, so it lacks some real ones.
 

@@ -3,12 +3,18 @@
 import assert from "node:assert/strict"
 import { withTab } from "./chromium.mjs"
 
-// The parts of the header that overlap another, are cut off, or stick out of the page.
+// The parts of the header that overlap another, are cut off, or stick out of the page, and
+// whatever has to be scrolled sideways.
 function misplacedParts() {
   const parts = [...document.querySelectorAll("h1, .days > *, [role=tab], .tools button")]
   const overlap = (a, b) =>
     Math.min(a.right, b.right) - Math.max(a.left, b.left) > 0.01
     && Math.min(a.bottom, b.bottom) - Math.max(a.top, b.top) > 0.01
+
+  const scrolling = ["html", ".stages"].filter(selector => {
+    const element = document.querySelector(selector)
+    return element.scrollWidth > element.clientWidth
+  })
 
   return parts.filter(part => {
     const box = part.getBoundingClientRect()
@@ -16,7 +22,7 @@ function misplacedParts() {
       || box.right > document.documentElement.clientWidth
       || part.scrollWidth > part.clientWidth
       || parts.some(other => other !== part && overlap(box, other.getBoundingClientRect()))
-  }).map(part => part.ariaLabel ?? part.textContent)
+  }).map(part => part.ariaLabel ?? part.textContent).concat(scrolling)
 }
 
 await withTab("2027-12-30", async tab => {

@@ -73,6 +73,11 @@ canvas {
   .welcome { inset-inline: calc(50% - 50vw); padding: 0.15em 0.4em; }
 }
 
+/* The vw above counts any scroll bar, which the line mustn't reach. */
+@media (max-width: 21rem) {
+  .welcome { letter-spacing: -0.02em; }
+}
+
 @media (max-height: 30rem) and (min-width: 35rem) {
   .welcome { inset-inline: 0; }
 }

@@ -50,10 +50,14 @@ h1 {
   margin: 0 0 0 -0.4rem;
   color: inherit;
   font-size: 0.85rem;
-  white-space: nowrap;
 }
 
+/* Where the row is short of room, the date goes under its number. */
+.date { line-height: 1.1; }
+.date span { white-space: nowrap; }
+
 .days button {
+  flex: none;
   display: grid;
   place-items: center;
   width: auto;
@@ -118,6 +122,11 @@ h1 {
     padding: 0 0.2rem;
     font-size: 0.85rem;
   }
+}
+
+/* A scroll bar may take some of even the narrowest window. */
+@media (max-width: 21rem) {
+  .stages :global([role="tab"]) { gap: 0.15rem; }
 }
 
 @media (max-height: 30rem) and (min-width: 35rem) {

@@ -54,7 +54,9 @@ view Days() {
     >
       <Icon name={icons.chevron_left}/>
     </button>
-    <span class="date">"No. {number_of(session.day)} · {locale.date(session.day)}"</span>
+    <span class="date">
+      "No. {number_of(session.day)} · "<span>{locale.date(session.day)}</span>
+    </span>
     <button
       class="plain"
       aria-label="Next day"
