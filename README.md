@@ -7,7 +7,7 @@ A daily puzzle for people who enjoy chain reactions. Drop letters onto stacks of
     stet test           # runs the tests, most of the page's in Chromium, and with --scripts those in test/
     stet release        # writes the site to site/dist
 
-It's written in Stet, whose web pages are experimental. It has only been tried in Chromium.
+It's written in Stet, whose web pages are experimental. It has only been tried in Chromium. The released site has to be served at the top of its host, and is blank in a folder.
 
 ## How to play
 
@@ -46,7 +46,7 @@ A dune has three stars: one for booming its buried word, one for booming five wo
 ## Finishing early
 
 - Finish, or F, lays the letters that are left on the dune, in their order. Each goes on the stack that's lowest at that moment. An empty cell is lowest of all, and a tie goes to the first in reading order.
-- **A letter passes over any stack where it would make a word,** and takes the lowest of the rest. The ticket for Finish doesn't say so, but a word that shows has to boom, and Finish mustn't change the score. For example, after B1 on March 1, 2027's Dawn, the A skips A3, where it would spell RAT and HER.
+- **A letter passes over any stack where it would make a word,** and takes the lowest of the rest. A word that shows has to boom, and Finish mustn't change the score. For example, after B1 on March 1, 2027's Dawn, the A skips A3, where it would spell RAT and HER.
 - So a letter only topples a stack if every lower one would make a word. If it would make a word on all 25, Finish stops there, and leaves the rest to you. Neither happened in 109,500 trial games, on every dune of 2027.
 - Nothing plays out, and the result card comes up straight away. A drop that's still playing out is skipped to its end first, and counts in full.
 - The laid letters are ordinary drops, so the game is saved, and Undo takes them back one at a time.
@@ -64,7 +64,7 @@ A dune has three stars: one for booming its buried word, one for booming five wo
 - Challenge a friend, on the result card and in your own replay, copies a line such as "Beat my 339 on The Booming Dune No. 60, Dawn: ADDRESS?game=60-dawn-xmaxg". It's for the best game at that moment, even if another tab has bettered the one that you're watching. ADDRESS is the page's, without its query or fragment, and the letters a to y name the cells in reading order. On a marked dune, " (with hints)" follows the score.
 - A link opens its day and dune, with your own game as you left it. The friend's score is worked out from the link's drops, shows on that dune alone, and is compared on the result card with the game that the card shows. It isn't saved, but a reload opens the link again.
 - Watching a friend's game replays all of the link's drops, and marks the dune as a hint does, so it's free with three stars.
-- A link's game is a day's number with no sign or leading zero, a dune and one to five cells, in lower case. Any other gets "That link doesn't hold a game.", and one for a day after today gets "That dune hasn't come yet." Either way, today opens as usual. Other parts of the query are ignored.
+- A link's game is a day's number with no sign or leading zero, a dune and one to five cells, in lower case. Any other gets "That link doesn't hold a game.", and one for a day after today gets "That dune hasn't come yet." Either way, today opens as usual. So a link from a time zone that's already on tomorrow opens at your own midnight. Other parts of the query are ignored.
 - Watching a replay or opening a link never changes your drops, Best, best game, stars or streak.
 
 ## What's proved
