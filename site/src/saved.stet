@@ -21,16 +21,15 @@ live slot = storage.slot(
 // After a failed save, a slot stops hearing other tabs, and its `change` won't write over what they
 // save. So until a save works again, the page follows storage for itself, and writes with `set`.
 live other_tabs = storage.watch(key, on.outside_change: catch_up())
-var stored = Progress {}
+var stored_text = ""
+live stored = read_progress(@stored_text) else Progress {}
 var unsaved = Unsaved()
 
 pub live progress = if @slot.has_failed { @unsaved.added_to(@stored) } else { @slot.value }
 
 fn catch_up() {
-  if not @slot.has_failed { return }
-  newest = read_stored()
-  if newest == @stored { return }
-  @stored = newest
+  if not @slot.has_failed or read_storage() == @stored_text { return }
+  @stored_text = read_storage()
   follow_other_tab()
 }
 
@@ -48,7 +47,7 @@ pub fn change(day: Date, stage: Stage, puzzle: Puzzle, make_change: pure fn(edit
   if @slot.has_failed {
     record = @slot.value.record(day, stage)
     @unsaved.note(day, stage, puzzle, record, record.drops != drops_before)
-    @stored = read_stored()
+    @stored_text = read_storage()
   } else {
     @unsaved = Unsaved()
   }
@@ -56,6 +55,4 @@ pub fn change(day: Date, stage: Stage, puzzle: Puzzle, make_change: pure fn(edit
   warning.note_save(:progress, @slot.has_failed)
 }
 
-fn read_stored() -> Progress {
-  read_progress(Storage.get(:local, key) else "") else Progress {}
-}
+fn read_storage() -> Text { Storage.get(:local, key) else "" }
