@@ -33,7 +33,7 @@ async function drop(tab, cell) {
   for (let press = 0; press < 2; press++) await tab.click(`#cell-${cell}`)
 }
 
-// Presses a button in each part of the page by turns, and then a stack, to skip any drop.
+// Presses a button in each part of the page by turns, and then a stack, which aims or drops.
 function pressSomething(step) {
   const parts = [".cells", ".controls, .replay", ".cells", ".friend, .goals", ".replay, .stages"]
   const buttons = document.querySelectorAll(`:is(${parts[step % parts.length]}) button:enabled`)
@@ -61,5 +61,8 @@ await withTab("2027-03-01", async tab => {
   for (let step = 0; step < 40; step++) {
     await checkComesBack(tab, `the page before step ${step}`)
     await tab.run(pressSomething, step)
+
+    // This skips to the end of any drop.
+    await tab.run(() => document.querySelector(".playing #cell-0")?.click())
   }
 })
