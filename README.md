@@ -40,7 +40,7 @@ A dune has three stars: one for booming its buried word, one for booming five wo
 - The tab holds on to its unsaved play until it's closed or reloaded. Once there's room, its next drop, Undo, Reset, Hint, Finish or Play from here saves all of it, on every dune.
 - What other tabs save meanwhile stays, and shows in this tab too. No tab's save lowers a Best or takes away a star that another has saved.
 - Where both played a dune, it keeps the higher Best with its best game, and every star and hint mark from either. In a tie, the best game that was saved first stays.
-- **The game under way is that of the tab that saves last.** So a tab goes on showing its own unsaved game, whatever another plays on that dune. A hint alone doesn't make a game its own.
+- **The game under way is that of the tab that saves last.** So a tab goes on showing its own unsaved game, whatever another plays on that dune, and only a new Best or star there ends its offer to undo a Reset. A hint alone doesn't make a game its own.
 - A browser has no lock on its storage, so if two tabs save within a few milliseconds of each other, one of the two moves can be lost without a warning.
 
 ## Finishing early
@@ -92,7 +92,7 @@ These rules hold for every dune and every drop, with either word list, unless th
 - **A best game scores exactly your Best,** and ends with a drop that scored. Only a higher score replaces it, and a game that beats all before it always does. If a save has a Best but no best game, a game that equals it is kept. (progress.stet, game.stet)
 - **Joining a tab's unsaved play to the save loses no Best, star or hint mark from either.** A dune's two records give the higher Best, with its best game. It's only tested that the page holds on to every unsaved move, joins them to the newest save, chooses the game under way, and warns you. (progress.stet, unsaved.stet)
 - **A hint leads along the fox's trail, or back to it.** It asks you to undo only the drops since you left the trail. (hints.stet)
-- **A hint marks a dune "(with hints)" unless it has all three stars.** The mark never goes away, and marking changes nothing else. That Hint and watching a friend's game make the mark, and save nothing more, is only tested. (progress.stet)
+- **A hint marks a dune "(with hints)" unless it has all three stars.** The mark never goes away, and marking changes nothing else. That Hint and watching a friend's game make the mark, and change nothing more, is only tested. (progress.stet)
 - **Finish keeps your drops, and changes none of your score, words, stars, Best, best game or hint mark.** Each letter takes the lowest stack that it doesn't pass over, or the first of those that are as low. That it only passes over stacks where it would make a word, that all of your letters get laid, and when Finish is disabled are only tested. (leftovers.stet, progress.stet)
 
 ### Replays and links
