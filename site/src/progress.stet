@@ -94,11 +94,12 @@ pub fn Record.merge(edit self, puzzle: Puzzle, other: Record) {
     @stars.has(goal) == ((old @stars).has(goal) or other.stars.has(goal))
   }
 
-  // The higher Best comes with its game. In a tie, the game that was here stays.
+  // The higher Best comes with its game. In a tie, the game that was here stays. It's kept
+  // apart from the try that's under way, which the caller may replace.
   claim if @best == old @best and (old self).best_game(puzzle) is some(kept) {
-    @best_game(puzzle) == kept
+    @best_game(puzzle) == kept and @best_drops == kept
   } else if @best == other.best and other.best_game(puzzle) is some(kept) {
-    @best_game(puzzle) == kept
+    @best_game(puzzle) == kept and @best_drops == kept
   }
 
   @best_drops = if other.best > @best { none } else { @best_game(puzzle) }
