@@ -1,7 +1,7 @@
 import test_tabs { BrowserTab, css, open_tab, wait }
 import ./player {
-  card, cell, challenge, drop_on, is_playing, next_drop, open_dune, play, resume, score, stack_at,
-  stars_on_tabs, the_339,
+  card, cell, challenge, copied_result, drop_on, is_playing, next_drop, open_dune, play, resume,
+  score, stack_at, stacks, stars_on_tabs, the_339,
 }
 
 with test_tabs
@@ -43,12 +43,6 @@ test "off the trail, a hint counts down the drops to undo, and goes when the dun
   expect tab.count(css(".hint, .tracks")) == 0
 }
 
-fn copied_result(tab: BrowserTab) -> Text {
-  wait(600ms)
-  tab.click("Copy result")
-  tab.copied() else never
-}
-
 fn copied_dawn(tab: BrowserTab) -> Text { copied_result(tab).lines()[1] }
 
 test "a hint is free on a dune that has all three stars" {
@@ -76,10 +70,6 @@ test "a hint before the third star is marked, and a free one leaves the mark" {
 // The top letters of these stacks, as in "R A I".
 fn tops(tab: BrowserTab, names: Str) -> Text {
   names.words().list().map(name => Text(stack_at(tab, name).words().list()[1])).join(" ")
-}
-
-fn stacks(tab: BrowserTab) -> List<Text> {
-  List.filled_by(25, at => tab.name_of(css("#cell-{at}")))
 }
 
 test "Finish puts the last letters away, and leaves a finished game like any other" {

@@ -1,6 +1,9 @@
 import test_tabs { css, open_tab, wait }
 import ./grid { name_of }
-import ./player { card, cell, drop_on, is_playing, play, resume, stack_at, the_339 }
+import ./player {
+  card, cell, challenge, copied_result, drop_on, is_playing, open_dune, play, resume, stack_at,
+  the_339,
+}
 
 with test_tabs
 
@@ -27,6 +30,31 @@ test "a poor game is told what it missed, and can be tried again" {
   tab.click("Try again")
   expect card(tab).is_empty() and stack_at(tab, "A2") == "A2: O on T"
   expect tab.texts(css(".mirage h2")) == ["Mirage"]
+}
+
+test "a game that beats the fox is told by how much, even if the word stayed buried" {
+  tab = open_tab("/")
+  play(tab, "A5 D4 D2 B3 A1")
+  expect card(tab) == [
+    "Dawn is over",
+    "676 points",
+    "You outfoxed the fox by 337.",
+    "RUINS stayed buried this time.",
+  ]
+  expect tab.name_of(css(".finish .stars")) == "2 stars"
+  expect tab.texts(css(".ledger :is(h2, dd)")) == ["All 68 letters", "17", "36", "15"]
+  expect challenge(tab).ends_with("?game=60-dawn-usil")
+}
+
+test "an earlier day's Dusk leads on to no other dune, and says nothing of midnight" {
+  set_time_limit(120s)
+  tab = open_tab("/")
+  for _ in 0..59 { tab.click("Previous day") }
+  open_dune(tab, "dusk")
+  play(tab, "C2 B4 B2 C1 A2")
+  expect card(tab) == ["Dusk is over", "231 points", "You matched the fox."]
+  expect tab.texts(css(".finish button")) == ["Try again", "Copy result", "Challenge a friend"]
+  expect copied_result(tab) == "The Booming Dune No. 1\n☆☆☆ Dawn 0\n☆☆☆ Noon 0\n★★★ Dusk 231"
 }
 
 test "after Try again, Enter and the arrows go on from the stack that has the focus" {

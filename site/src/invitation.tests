@@ -1,7 +1,7 @@
 import test_tabs { BrowserTab, css, open_tab, wait }
 import time { Date }
 import ./calendar { LocalDate }
-import ./player { challenge, next_drop, open_dune, play, score, stars_on_tabs, the_339 }
+import ./player { cell, challenge, next_drop, open_dune, play, score, stars_on_tabs, the_339 }
 
 with test_tabs, LocalDate = Device { today: Date { year: 2027, month: 3, day: 1 } }
 
@@ -15,6 +15,24 @@ fn friend(tab: BrowserTab) -> List<Text> { tab.texts(css(".friend > *")) }
 
 // As in "No. 60 · Mar 1, 2027, Dawn".
 fn dune(tab: BrowserTab) -> Text { tab.texts(css(".date, [aria-selected=true]")).join(", ") }
+
+// This is README.md's example.
+test "a link to the first day opens it, and its drop scores what the mirage says" {
+  tab = open_tab("/?game=1-dawn-h")
+  expect dune(tab) == "No. 1 · Jan 1, 2027, Dawn" and tab.is_disabled("Previous day")
+  expect friend(tab).first() == "Your friend scored 260"
+  tab.hover(cell("C2"))
+  expect tab.texts(css(".mirage :is(h2, .summary, li)")) == [
+    "Mirage: R on C2",
+    "8 topples, 10 off the edge, 260 points",
+    "OASIS 168",
+    "BOOM 38",
+    "SIT 18",
+    "CAN echo ×2 36",
+  ]
+  play(tab, "C2")
+  expect score(tab) == "260, Best 260"
+}
 
 test "a friend's game can be watched as a hint, which earns me nothing" {
   set_time_limit(120s)

@@ -7,6 +7,11 @@ pub fn cell(name: Str) -> Text { css("[aria-label^='{name}:']") }
 
 pub fn stack_at(tab: BrowserTab, name: Str) -> Text { tab.name_of(cell(name)) }
 
+// All of the stacks, in reading order.
+pub fn stacks(tab: BrowserTab) -> List<Text> {
+  List.filled_by(25, at => tab.name_of(css("#cell-{at}")))
+}
+
 // The canvas's color at a point in its own units, as in "#fdf0d5".
 pub fn paint_at(tab: BrowserTab, x: F64, y: F64) -> Text {
   scale = tab.bounding_box(css("canvas")).width / canvas_size
@@ -57,6 +62,13 @@ pub fn resume(records: Str, address: Str = "/") -> BrowserTab {
 pub fn challenge(tab: BrowserTab) -> Text {
   wait(600ms)
   tab.click("Challenge a friend")
+  tab.copied() else never
+}
+
+// Copies the result, once its card has arrived.
+pub fn copied_result(tab: BrowserTab) -> Text {
+  wait(600ms)
+  tab.click("Copy result")
   tab.copied() else never
 }
 

@@ -1,6 +1,6 @@
 import json
 import random
-import test_tabs { BrowserTab, css, open_tab, role, wait }
+import test_tabs { BrowserTab, css, open_blank_tab, open_tab, role, wait }
 import time { Date }
 import ./day { Stage }
 import ./deal { deal }
@@ -8,12 +8,24 @@ import ./game { Game }
 import ./goals { Goal }
 import ./grid { Cell, name_of }
 import ./leftovers { with_leftovers }
-import ./player { card, challenge, open_dune, play, score, stars_on_tabs }
+import ./player { card, challenge, open_dune, play, score, stars_on_tabs, the_339 }
 import ./progress { Progress, Record }
 
 with test_tabs
 
 const not_saved = "Your changes couldn't be saved on this device."
+
+test "a save that's cut short opens a fresh dune with no warning, and its text is set aside" {
+  cut_short = `{"records":{"2027-03-01 dawn":{"dro`
+  tab = open_blank_tab()
+  tab.store(:local, "progress", cut_short)
+  tab.visit("/")
+  expect score(tab) == "0" and tab.count(css(".hand .tile")) == 5
+  expect not tab.is_visible(not_saved) and tab.count(css(".toast")) == 0
+  play(tab, "D5")
+  tab.reload()
+  expect score(tab) == "186, Best 186" and tab.stored(:local, "progress.unread") == cut_short
+}
 
 // D5 is saved and C3 isn't. The warning has been dismissed, and storage is still full.
 fn open_and_fail() -> BrowserTab {
@@ -99,6 +111,76 @@ test "a late save keeps what another tab saved while this one was frozen" {
   tab.click("Undo")
   tab.reload()
   expect score(tab) == "186, Best 400" and stars_on_tabs(tab) == [3, 0, 0]
+}
+
+// Makes room in storage, and then these drops in a new tab.
+fn play_in_other_tab(tab: BrowserTab, names: Str) -> BrowserTab {
+  tab.set_storage_full(false)
+  other = open_tab("/")
+  play(other, names)
+  wait(10ms)
+  other
+}
+
+test "an unsaved hint marks the dune, but doesn't make its game this tab's own" {
+  tab = open_tab("/")
+  play(tab, "D5")
+  tab.set_storage_full(true)
+  tab.click("Hint")
+  expect tab.is_visible(not_saved)
+  _ = play_in_other_tab(tab, "C3")
+  expect score(tab) == "319, Best 319"
+  open_dune(tab, "noon")
+  play(tab, "C3")
+
+  tab.reload()
+  open_dune(tab, "dawn")
+  expect score(tab) == "319, Best 319"
+  tab.click("Watch best")
+  expect challenge(tab).starts_with("Beat my 319 (with hints)")
+}
+
+test "in a tie, the best game is the one saved first, and the game under way the one saved last" {
+  set_time_limit(120s)
+  tab = open_tab("/")
+  tab.set_storage_full(true)
+  play(tab, the_339)
+  other = play_in_other_tab(tab, "D5 C3 B1 D5 B2")
+  expect score(other) == "339, Best 339"
+  tab.click("Undo")
+
+  tab.reload()
+  wait(10ms)
+  expect score(tab) == "329, Best 339" and score(other) == "329, Best 339"
+  expect stored_records(tab)[0].drops.map(name_of) == ["D5", "C3", "A1", "D5"]
+  tab.click("Watch best")
+  expect challenge(tab).ends_with("?game=60-dawn-xmbxg")
+}
+
+// Neither the 319 nor its Reset has been saved.
+fn open_and_reset_unsaved() -> BrowserTab {
+  tab = open_tab("/")
+  tab.set_storage_full(true)
+  play(tab, "D5 C3")
+  tab.click("Reset")
+  tab
+}
+
+test "an unsaved Reset can still be undone after another tab's play on that dune" {
+  tab = open_and_reset_unsaved()
+  other = play_in_other_tab(tab, "A5")
+  expect score(tab) == "0, Best 319"
+  tab.click("Undo")
+  wait(10ms)
+  for each_tab in [tab, other] {
+    expect score(each_tab) == "319, Best 319" and not each_tab.is_visible(not_saved)
+  }
+}
+
+test "an unsaved Reset can't be undone once another tab has raised the Best" {
+  tab = open_and_reset_unsaved()
+  _ = play_in_other_tab(tab, "D5 C3 A1 D5")
+  expect score(tab) == "0, Best 329" and tab.is_disabled("Undo")
 }
 
 // Below, three tabs play today's dunes while storage fills and empties. A plain model keeps the

@@ -1,5 +1,7 @@
 import test_tabs { BrowserTab, becomes_true, css, open_tab, wait }
-import ./player { cell, is_playing, next_drop, open_dune, play, resume, score, stack_at, the_339 }
+import ./player {
+  cell, is_playing, next_drop, open_dune, play, resume, score, stack_at, stacks, the_339,
+}
 
 with test_tabs
 
@@ -70,6 +72,19 @@ test "Play from here makes the drops so far my game, and ends the offer to undo 
   expect tab.texts(css(".hand .next")) == ["R"]
   tab.click("Undo")
   expect score(tab) == "186, Best 339"
+}
+
+test "Undo doesn't bring back the game that Play from here replaced" {
+  tab = open_tab("/")
+  fresh = stacks(tab)
+  play(tab, "D5 C3")
+  tab.click("Reset")
+  play(tab, "A2 A2 A1 B1")
+  for button in ["Watch best", "Next drop", "Play from here"] { tab.click(button) }
+  expect score(tab) == "186, Best 319"
+  tab.click("Undo")
+  expect stacks(tab) == fresh and tab.count(css(".hand .tile")) == 5
+  expect score(tab) == "0, Best 319" and tab.is_disabled("Undo")
 }
 
 test "there's nothing to watch until a drop has been seen to score" {
