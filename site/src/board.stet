@@ -1,23 +1,26 @@
 // The canvas. A clear button lies over each cell, for the pointer, the keys and screen readers.
 import browser
 import icons { Icon }
+import ./aiming
 import ./finish { Finish }
 import ./grid { Cell, Direction, cell_count, middle, neighbor }
 import ./layout { canvas_size, margin }
 import ./motion { scene_of }
+import ./moves
 import ./paint { paint, sharpness }
 import ./playback
 import ./scene { aimed, at_rest }
-import ./session
+import ./shown
+import ./watching
 import ./wording { describe_stack }
 
 pub view Board() {
   live scene = if playback.act is some(act) {
-    scene_of(act, playback.progress, session.game.puzzle.order)
-  } else if session.preview is some(outcome) {
+    scene_of(act, playback.progress, shown.game.puzzle.order)
+  } else if shown.preview is some(outcome) {
     aimed(outcome.turn)
   } else {
-    at_rest(session.game.dune)
+    at_rest(shown.game.dune)
   }
 
   // A browser that restarts its graphics gives the canvas back blank.
@@ -40,11 +43,11 @@ pub view Board() {
       on.mount={element.on_contextrestored(_ => @times_restored += 1)}
     ></canvas>
     <Cells/>
-    if session.replay is none {
-      if session.game.drops.is_empty() and session.aim is none {
+    if not watching.is_on {
+      if shown.game.drops.is_empty() and aiming.aim is none {
         <p class="welcome">"Drop a letter anywhere. Stacks of four topple, and words boom."</p>
       }
-      if session.game.is_over() and playback.act is none { <Finish/> }
+      if shown.game.is_over() and playback.act is none { <Finish/> }
     }
   </div>
 }
@@ -54,9 +57,9 @@ view Cells() {
   var tab_stop: Cell = middle
 
   fn step(cell: Cell, direction: Direction) {
-    from = session.aim?.cell else cell
+    from = aiming.aim?.cell else cell
     next = neighbor(from, direction) else from
-    session.aim_at(next)
+    aiming.point_at(next)
     Window.focus("cell-{next}")
   }
 
@@ -65,26 +68,26 @@ view Cells() {
     role="group"
     aria-label="The dune"
     style.inset="{100.0 * margin / canvas_size}%"
-    on.pointerleave={if is_mouse(event) { session.stop_aiming() }}
+    on.pointerleave={if is_mouse(event) { aiming.stop() }}
   >
     for cell in 0..cell_count {
       <button
         id="cell-{cell}"
         class="plain"
         tabindex={if cell == @tab_stop { 0 } else { -1 }}
-        aria-label={describe_stack(session.game.dune, cell)}
-        on.click={session.press(cell)}
-        on.pointermove={if is_mouse(event) { session.aim_at(cell) }}
+        aria-label={describe_stack(shown.game.dune, cell)}
+        on.click={moves.press_stack(cell)}
+        on.pointermove={if is_mouse(event) { aiming.point_at(cell) }}
         on.focus={@tab_stop = cell}
-        on.keyup.tab={session.aim_at(cell)}
+        on.keyup.tab={aiming.point_at(cell)}
         on.keydown={if is_key_too_many(event) { event.prevent_default() }}
-        on.keydown.escape={session.stop_aiming()}
+        on.keydown.escape={aiming.stop()}
         on.keydown.up.prevent={step(cell, :north)}
         on.keydown.right.prevent={step(cell, :east)}
         on.keydown.down.prevent={step(cell, :south)}
         on.keydown.left.prevent={step(cell, :west)}
       >
-        if session.hint == :drop_on(cell) {
+        if shown.hint == :drop_on(cell) {
           <span class="tracks"><Icon name={icons.paw_print}/></span>
         }
       </button>
@@ -96,7 +99,7 @@ view Cells() {
 // counts no clicks, the aim goes with the focus.
 pub fn return_to_dune(event: PointerEvent) {
   Window.focus("cell-{middle}")
-  if event.click_count == 0 { session.aim_at(middle) } else { session.stop_aiming() }
+  if event.click_count == 0 { aiming.point_at(middle) } else { aiming.stop() }
 }
 
 // While this runs, Enter and Space don't press a stack.

@@ -5,9 +5,10 @@ import ./grid { Cell }
 import ./link { Link }
 import ./report { challenge_text }
 import ./session
+import ./shown
 
 pub view ChallengeButton(...button) {
-  if session.shown_best_game is some(drops) {
+  if shown.best_game is some(drops) {
     <button on.click={send(drops)} ...>"Challenge a friend"</button>
   }
 }
@@ -15,7 +16,7 @@ pub view ChallengeButton(...button) {
 fn send(drops: [Cell]) {
   address = window.location.origin + window.location.pathname
   link = Link { day: session.day, stage: session.stage, drops }
-  copy_out(challenge_text(session.shown_record, link, address), "Copied, with a link to your game.")
+  copy_out(challenge_text(shown.record, link, address), "Copied, with a link to your game.")
 }
 
 pub action copy_out(text: Text, notice: Text) {

@@ -3,42 +3,35 @@ import icons { Icon }
 import ./board { return_to_dune }
 import ./grid { name_of }
 import ./hints { Hint }
-import ./session
+import ./moves
+import ./shown
 
 pub view Controls() {
-  live is_watching = session.replay is not none
-
   <div class="controls">
     <button
-      disabled={@is_watching or not session.can_undo}
-      on.click={session.undo()}
+      disabled={not moves.is_enabled(:undo)}
+      on.click={moves.use(:undo)}
       on.keydown.enter={if event.repeat { event.prevent_default() }}
     >
       <Icon name={icons.undo_2}/>"Undo"
     </button>
-    <button
-      disabled={@is_watching or session.game.drops.is_empty()}
-      on.click={session.start_over()}
-    >
+    <button disabled={not moves.is_enabled(:reset)} on.click={moves.use(:reset)}>
       <Icon name={icons.rotate_ccw}/>"Reset"
     </button>
-    <button
-      disabled={@is_watching or session.game.drops == session.dealt.trail}
-      on.click={session.ask_for_hint()}
-    >
+    <button disabled={not moves.is_enabled(:hint)} on.click={moves.use(:hint)}>
       <Icon name={icons.paw_print}/>"Hint"
     </button>
     <button
-      disabled={not session.can_finish}
+      disabled={not moves.is_enabled(:finish)}
       on.click={
-        session.finish()
+        moves.use(:finish)
         return_to_dune(event)
       }
     >
       <Icon name={icons.flag}/>"Finish"
     </button>
     <div role="status">
-      if session.hint is some(hint) { <p class="hint">{advice(hint)}</p> }
+      if shown.hint is some(hint) { <p class="hint">{advice(hint)}</p> }
     </div>
   </div>
 }

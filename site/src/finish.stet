@@ -3,12 +3,14 @@ import icons { Icon }
 import ./board { return_to_dune }
 import ./calendar
 import ./challenge { ChallengeButton }
+import ./moves
 import ./report { share_text, streak }
 import ./session
+import ./shown
 import ./stars { StarRow }
 
 pub view Finish() {
-  live days = streak(session.shown_progress, session.day)
+  live days = streak(shown.progress, session.day)
 
   // The card comes up under the pointer. Until it has faded in, a click was meant for the dune.
   var is_arriving = true
@@ -21,13 +23,13 @@ pub view Finish() {
   <div class="veil" class.arriving={@is_arriving}>
     <section class="panel finish" aria-label="Result">
       <h2>"{session.stage.title} is over"</h2>
-      <div class="earned-here"><StarRow record={session.shown_record}/></div>
-      <strong>"{session.game.score()} points"</strong>
-      <p>{verdict(session.game.score(), session.dealt.par)}</p>
-      if session.friends_score is some(theirs) {
-        <p>{comparison(session.game.score(), theirs)}</p>
+      <div class="earned-here"><StarRow record={shown.record}/></div>
+      <strong>"{shown.game.score()} points"</strong>
+      <p>{verdict(shown.game.score(), session.dealt.par)}</p>
+      if shown.friends_score is some(theirs) {
+        <p>{comparison(shown.game.score(), theirs)}</p>
       }
-      if not session.game.has_found_buried() {
+      if not shown.game.has_found_buried() {
         <p>"{session.dealt.puzzle.buried} stayed buried this time."</p>
       }
       if @days > 1 {
@@ -64,7 +66,7 @@ view Onward() {
       <button
         class="primary"
         on.click={
-          session.open_stage(next)
+          moves.open_stage(next)
           return_to_dune(event)
         }
       >
@@ -75,7 +77,7 @@ view Onward() {
     }
     <button
       on.click={
-        session.start_over()
+        moves.use(:reset)
         return_to_dune(event)
 
         // One more press would drop a letter, and then Undo couldn't bring the game back.
@@ -90,5 +92,5 @@ view Onward() {
 }
 
 fn copy_result() {
-  challenge.copy_out(share_text(session.shown_progress, session.day), "Copied, with no spoilers.")
+  challenge.copy_out(share_text(shown.progress, session.day), "Copied, with no spoilers.")
 }

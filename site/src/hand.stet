@@ -1,21 +1,21 @@
 // The letters that are still to drop, and the order in which a stack sends its own.
 import ./dune { Tile }
 import ./grid { Order }
-import ./session
+import ./shown
 import ./wording { describe_tile }
 
 const ordinals = ["Top", "2nd", "3rd", "4th"]
 
 pub view Hand() {
-  live used = session.game.drops.size
+  live used = shown.game.drops.size
 
   <section class="panel hand">
     <div>
       <h2>
-        if session.game.is_over() { "No letters left" } else { "Next to drop" }
+        if shown.game.is_over() { "No letters left" } else { "Next to drop" }
       </h2>
       <ol aria-label="Letters to drop">
-        for at, tile in session.game.puzzle.hand key at {
+        for at, tile in shown.game.puzzle.hand key at {
           if at >= @used {
             <li
               class="tile"
@@ -32,7 +32,7 @@ pub view Hand() {
     </div>
     <div>
       <h2>"Topple order"</h2>
-      <Wind order={session.game.puzzle.order}/>
+      <Wind order={shown.game.puzzle.order}/>
     </div>
   </section>
 }

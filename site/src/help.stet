@@ -2,10 +2,10 @@
 import widgets/dialog
 import widgets/shortcuts { Command }
 import ./deal { hand_size }
+import ./moves
+import ./replay_buttons { close_replay }
 import ./scoring { base_points, buried_bonus }
-import ./session
 import ./sound
-import ./watching { close_replay }
 
 type Shortcut = undo | reset | hint | finish | close_replay | sound | help
 
@@ -26,10 +26,10 @@ pub fn open() { @is_open = true }
 
 pub fn hear_key(event: KeyEvent) {
   match @listener.press(event, commands) else return {
-    :undo => if not event.repeat { session.undo() }
-    :reset => session.start_over()
-    :hint => session.ask_for_hint()
-    :finish => session.finish()
+    :undo => if not event.repeat { moves.use(:undo) }
+    :reset => moves.use(:reset)
+    :hint => moves.use(:hint)
+    :finish => moves.use(:finish)
     :close_replay => close_replay()
     :sound => sound.toggle()
     :help => open()

@@ -5,7 +5,9 @@ import widgets/tabs
 import ./calendar
 import ./day { Stage, first_day, number_of }
 import ./help
+import ./moves
 import ./session
+import ./shown
 import ./sound
 import ./stars { StarRow }
 
@@ -18,11 +20,11 @@ pub view Masthead() {
       aria-label="Dunes"
       items={Stage.all}
       selected={session.stage}
-      on.select={session.open_stage(value)}
+      on.select={moves.open_stage(value)}
     >
       view label(stage) {
         {stage.title}
-        <StarRow record={session.shown_progress.record(session.day, stage)}/>
+        <StarRow record={shown.progress.record(session.day, stage)}/>
       }
     </tabs.Tabs>
     <div class="tools">
@@ -42,7 +44,7 @@ pub view Masthead() {
 view Days() {
   // If the clock has been set back, the open day may be later than today.
   fn step(days: Int) {
-    if session.day.plus_days(days) is some(day) { session.open_day(min(day, calendar.today)) }
+    if session.day.plus_days(days) is some(day) { moves.open_day(min(day, calendar.today)) }
   }
 
   <div class="days">
@@ -66,7 +68,7 @@ view Days() {
       <Icon name={icons.chevron_right}/>
     </button>
     if session.day != calendar.today {
-      <button class="plain today" on.click={session.open_day(calendar.today)}>"Today"</button>
+      <button class="plain today" on.click={moves.open_day(calendar.today)}>"Today"</button>
     }
   </div>
 }

@@ -1,16 +1,18 @@
 // The preview: what the dune would look like after the drop that's being aimed.
+import ./aiming
 import ./dune { Dune }
 import ./game { Outcome }
 import ./grid { cell_count, name_of }
 import ./reading { Word }
-import ./session
+import ./shown
 import ./tally { FindList }
+import ./watching
 import ./wording { summary_of }
 
 pub view Mirage() {
   <section class="panel mirage">
-    <div class="pictures" class.idle={session.preview is none} aria-hidden="true">
-      if session.preview is some(outcome) {
+    <div class="pictures" class.idle={shown.preview is none} aria-hidden="true">
+      if shown.preview is some(outcome) {
         turn = outcome.turn
         <Miniature
           class="settled"
@@ -31,11 +33,11 @@ pub view Mirage() {
       }
     </div>
     <div class="reading" role="status">
-      if session.preview is some(outcome) {
+      if shown.preview is some(outcome) {
         <Forecast outcome={outcome}/>
       } else {
         <h2>"Mirage"</h2>
-        if session.replay is some(replay) {
+        if watching.replay is some(replay) {
           <p>
             if replay.next_cell() is none {
               "That's the replay's last drop."
@@ -43,7 +45,7 @@ pub view Mirage() {
               "The replay's next drop will show here."
             }
           </p>
-        } else if session.game.is_over() {
+        } else if shown.game.is_over() {
           <p>"Undo a drop to try another way."</p>
         } else {
           <p>
@@ -59,7 +61,7 @@ view Forecast(outcome: Outcome) {
   <h2>"Mirage: {outcome.turn.tile.letter} on {name_of(outcome.turn.cell)}"</h2>
   <p class="summary">{summary_of(outcome)}</p>
   <FindList finds={outcome.finds} is_brief={true}/>
-  if session.aim?.is_tapped == true { <p class="again">"Tap it again to drop."</p> }
+  if aiming.aim?.is_tapped == true { <p class="again">"Tap it again to drop."</p> }
 }
 
 // Shows the top letters. Those that are the same as `earlier` are faded.
@@ -73,11 +75,11 @@ view Miniature(
   <figure ...>
     <div class="stacks">
       for cell in 0..cell_count {
-        if dune is some(shown) and shown.top(cell) is some(top) {
+        if dune is some(pictured) and pictured.top(cell) is some(top) {
           <span
-            class="tile height-{shown.stacks[cell].size}"
+            class="tile height-{pictured.stacks[cell].size}"
             class.gem={top.is_gem}
-            class.same={earlier?.stacks[cell] == shown.stacks[cell]}
+            class.same={earlier?.stacks[cell] == pictured.stacks[cell]}
             class.word={words.any(word => word.covers(cell))}
           >
             "{top.letter}"

@@ -8,9 +8,16 @@ pub var act: Act? = none
 // How far through the act it is, from 0 to 1.
 pub var progress = 0.0
 
-pub action perform(acts: List<Act>) {
+// The game that a drop belongs to.
+pub type Source = own_game | replay
+
+var source = Source.own_game
+pub live is_own_drop = @act is not none and @source == :own_game
+
+pub action perform(acts: List<Act>, from: Source) {
   restart if running
 
+  @source = from
   is_calm = Window.matches_media("(prefers-reduced-motion: reduce)")
   for next in acts {
     @act = next

@@ -3,14 +3,16 @@ import icons { Icon }
 import ./clue { clue_for }
 import ./goals { Goal, words_wanted }
 import ./progress { Record }
+import ./replay_buttons { Friend, ReplayControls, WatchBest }
 import ./scoring { total_of }
 import ./session
-import ./watching { Friend, ReplayControls, WatchBest }
+import ./shown
+import ./watching
 import ./wording { describe_line }
 
 pub view Goals() {
-  live finds = session.shown_finds
-  live record = session.shown_record
+  live finds = shown.finds
+  live record = shown.record
 
   <section class="panel goals">
     <Friend/>
@@ -20,7 +22,7 @@ pub view Goals() {
       if @record.best > 0 { <small>"Best {@record.best}"</small> }
       <WatchBest/>
     </div>
-    if session.replay is some(replay) { <ReplayControls replay={replay}/> }
+    if watching.replay is some(replay) { <ReplayControls replay={replay}/> }
     <ul aria-label="Goals">
       for goal in Goal.all {
         <li>
@@ -52,8 +54,8 @@ view BuriedWord() {
 
 fn clue_text() -> Text {
   opening = if session.stage.depth == 1 { "drop" } else { "{session.stage.depth} drops" }
-  lead = if session.shown_drop_count < session.stage.depth { "Your" } else { "Reset, and your" }
-  match clue_for(session.dealt.puzzle, session.shown_dune, session.shown_finds) {
+  lead = if shown.drop_count < session.stage.depth { "Your" } else { "Reset, and your" }
+  match clue_for(session.dealt.puzzle, shown.dune, shown.finds) {
     :has_all_gems => "{lead} first {opening} can do it, in {describe_line(session.dealt.site)}."
     :needs_plain_tile => "A gem is gone. A plain tile will do."
     :out_of_reach => "A gem is gone, and there's no spare."

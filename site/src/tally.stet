@@ -1,14 +1,14 @@
 // The words that have boomed, and where every letter has got to.
 import ./scoring { Find }
-import ./session
+import ./shown
 
 pub view Finds() {
   <section class="panel finds" aria-live="polite">
     <h2>"Words"</h2>
-    if session.shown_finds.is_empty() {
+    if shown.finds.is_empty() {
       <p>"None yet. Line up three or more top letters, across or down."</p>
     }
-    <FindList finds={session.shown_finds}/>
+    <FindList finds={shown.finds}/>
   </section>
 }
 
@@ -32,7 +32,7 @@ pub view FindList(finds: [Find], is_brief: Bool = false) {
 }
 
 pub view Ledger() {
-  live dune = session.shown_dune
+  live dune = shown.dune
 
   <section class="panel ledger">
     <h2>"All {@dune.dealt.size} letters"</h2>

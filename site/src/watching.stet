@@ -1,95 +1,61 @@
-// The buttons that open a replay, and those that work it.
-import ./board { return_to_dune }
-import ./challenge { ChallengeButton }
+// The replay that's open. The player's own game waits in session.stet meanwhile.
+import ./acts { acts_of }
+import ./aiming
+import ./game { Game }
+import ./hinting { note_hint }
+import ./invitation
+import ./playback
 import ./replay { Replay }
 import ./session
 
-pub view WatchBest() {
-  if session.shown_best_game is not none {
-    <button id="watch-best" class="watch-best" on.click={watch_best()}>"Watch best"</button>
-  }
+pub var replay: Replay? = none
+pub live is_on = @replay is not none
+
+pub live game: Game? = if @replay is some(replay) {
+  Game.replay(session.dealt.puzzle, replay.drops_so_far())
+} else {
+  none
 }
 
-fn watch_best() {
-  session.watch_best()
-  Window.focus("next-drop")
+pub fn watch_best() {
+  claim never uses Storage.set
+
+  // A drop that's still playing out may have made a better game than the one that's shown.
+  drops = session.record.best_game(session.dealt.puzzle) else return
+  watch(Replay(drops, true))
 }
 
-pub view Friend() {
-  if session.friends_score is some(score) {
-    <div class="friend">
-      <p>"Your friend scored {score}"</p>
-      <button id="watch-friend" on.click={watch_friend()}>
-        if session.shown_record.is_hint_free() { "Watch" } else { "Watch (counts as a hint)" }
-      </button>
-    </div>
-  }
+pub fn watch_friend() {
+  claim never uses Storage.set except [note_hint]
+
+  watch(Replay(invitation.drops_on(session.day, session.stage) else return, false))
+  note_hint()
 }
 
-fn watch_friend() {
-  session.watch_friend()
-  Window.focus("next-drop")
+fn watch(chosen: Replay) {
+  playback.skip()
+  aiming.stop()
+  @replay = chosen
 }
 
-pub fn close_replay() {
-  was_mine = session.replay?.is_mine else return
-  session.stop_watching()
-  Window.focus(if was_mine { "watch-best" } else { "watch-friend" })
+pub fn step_on() {
+  claim never uses Storage.set
+
+  outcome = @game?.preview(@replay?.next_cell() else return) else return
+  if edit @replay is some(replay) { replay.step_on() }
+  playback.perform(acts_of(outcome), :replay)
 }
 
-// These don't take the place of Undo, Reset and Hint, or a double click on Close would press one.
-pub view ReplayControls(replay: Replay) {
-  // At either end a button is disabled, and can't keep the focus. It goes to the count, so that one
-  // Enter too many does nothing.
-  fn mind_focus() {
-    if session.replay is some(now) and not (0 < now.count < now.drops.size) {
-      Window.focus("replay-count")
-    }
-  }
+pub fn step_back() {
+  claim never uses Storage.set
 
-  <div class="replay" role="group" aria-label="Replay">
-    <div class="caption">
-      <b>
-        if replay.is_mine { "Your best game" } else { "Your friend's game" }
-      </b>
-      <p id="replay-count" role="status" tabindex="-1">
-        "Drop {replay.count} of {replay.drops.size}"
-      </p>
-    </div>
-    <button
-      disabled={replay.count == 0}
-      on.click={
-        session.step_back()
-        mind_focus()
-      }
-    >
-      "Back"
-    </button>
-    <button
-      id="next-drop"
-      class="primary"
-      disabled={replay.next_cell() is none}
-      on.click={
-        session.step_on()
-        mind_focus()
-      }
-    >
-      "Next drop"
-    </button>
-    <button on.click={close_replay()}>"Close"</button>
-    if replay.is_mine {
-      <div class="mine">
-        <button
-          disabled={replay.count == 0}
-          on.click={
-            session.play_from_here()
-            return_to_dune(event)
-          }
-        >
-          "Play from here"
-        </button>
-        <ChallengeButton class="challenge"/>
-      </div>
-    }
-  </div>
+  playback.skip()
+  if edit @replay is some(replay) { replay.step_back() }
+}
+
+pub fn stop_watching() {
+  claim never uses Storage.set
+
+  playback.skip()
+  @replay = none
 }
