@@ -96,7 +96,7 @@ fn undo() {
 
 fn reset() {
   begin(:reset)
-  reset_offer.make(session.record)
+  reset_offer.make(session.day, session.stage, session.record)
   go_back_to([])
 }
 

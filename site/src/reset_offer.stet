@@ -1,21 +1,26 @@
 // After a Reset, Undo offers to bring back the whole game.
+import time { Date }
+import ./day { Stage }
 import ./grid { Cell }
-import ./progress { Record }
+import ./progress { Progress, Record }
 
-// The open dune's record as it was before the Reset.
-var before_reset: Record? = none
+// A dune, and its record as it was before the Reset.
+data Offer { day: Date, stage: Stage, record: Record }
+
+var offer: Offer? = none
 
 // The drops that Undo would bring back.
-pub live drops: List<Cell>? = @before_reset?.drops
+pub live drops: List<Cell>? = @offer?.record.drops
 
 // With no drops there's nothing to offer, so a second Reset leaves the first one's offer alone.
-pub fn make(record: Record) {
-  if not record.drops.is_empty() { @before_reset = record }
+pub fn make(day: Date, stage: Stage, record: Record) {
+  if not record.drops.is_empty() { @offer = Offer { day, stage, record } }
 }
 
-pub fn end() { @before_reset = none }
+pub fn end() { @offer = none }
 
-// `record` is the open dune's, as another tab has left it.
-pub fn end_if_played_since(record: Record) {
-  if @before_reset is some(earlier) and not record.is_reset_of(earlier) { end() }
+// `progress` is as another tab has left it.
+pub fn end_if_played_since(progress: Progress) {
+  made = @offer else return
+  if not progress.record(made.day, made.stage).is_reset_of(made.record) { end() }
 }

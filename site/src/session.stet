@@ -6,9 +6,7 @@ import ./deal { deal }
 import ./game { Game }
 import ./goals { goals_met }
 import ./invitation
-import ./playback
 import ./progress { Record }
-import ./reset_offer
 import ./saved
 
 pub var day = invitation.link?.day else calendar.today
@@ -31,10 +29,4 @@ pub fn change_record(make_change: pure fn(edit Record)) {
 pub fn save_game(played: Game) {
   met = goals_met(played.finds, @dealt.par)
   change_record(it => it.update(played.puzzle, played.drops, met))
-}
-
-pub fn follow_other_tab() {
-  // What's being played out here may no longer lead to the saved game.
-  if playback.is_own_drop { playback.skip() }
-  reset_offer.end_if_played_since(@record)
 }
