@@ -74,7 +74,7 @@
   text-transform: uppercase;
 }
 
-/* A letter outside the canvas. Its colors match those in paint.stet. */
+/* A letter outside the canvas. Its colors match those in stones.stet. */
 .tile {
   display: grid;
   place-items: center;

@@ -35,7 +35,7 @@ async function drop(tab, cell) {
 
 // Presses a button in each part of the page by turns, and then a stack, which aims or drops.
 function pressSomething(step) {
-  const parts = [".cells", ".controls, .replay", ".cells", ".friend, .goals", ".replay, .stages"]
+  const parts = [".cells", ".controls, .replay", ".cells", ".friend, .scoreboard", ".replay, .stages"]
   const buttons = document.querySelectorAll(`:is(${parts[step % parts.length]}) button:enabled`)
   buttons[step * 7 % buttons.length]?.click()
   document.querySelector(`#cell-${step * 7 % 25}`).click()

@@ -17,7 +17,7 @@
 @media (max-width: 60rem), (max-height: 30rem) {
   .playfield {
     grid-template-columns: minmax(0, clamp(20rem, 100dvh - 6rem, 44rem)) 17rem;
-    grid-template-areas: "board goals" "board hand" "board controls" "finds mirage" "ledger mirage";
+    grid-template-areas: "board scoreboard" "board hand" "board controls" "finds mirage" "ledger mirage";
     grid-template-rows: repeat(4, auto) 1fr;
     align-items: start;
     gap: 0.6rem;
@@ -26,7 +26,7 @@
 
   .beside { display: contents; }
   .middle { grid-area: board; }
-  .playfield :global(.goals) { grid-area: goals; }
+  .playfield :global(.scoreboard) { grid-area: scoreboard; }
   .playfield :global(.hand) { grid-area: hand; }
   .playfield :global(.controls) { grid-area: controls; }
   .playfield :global(.mirage) { grid-area: mirage; }
@@ -40,7 +40,7 @@
 @media (max-width: 44rem), (max-height: 30rem) {
   .playfield {
     grid-template-columns: minmax(0, 32rem);
-    grid-template-areas: "goals" "hand" "board" "controls" "mirage" "finds" "ledger";
+    grid-template-areas: "scoreboard" "hand" "board" "controls" "mirage" "finds" "ledger";
     grid-template-rows: none;
     gap: 0.25rem;
     margin-top: 0.25rem;
@@ -61,7 +61,7 @@
   .playfield {
     grid-template-columns: min(100% - 19.5rem, max(100svh - 3.25rem, 18rem)) minmax(0, 27rem);
     grid-template-areas:
-      "board goals" "board hand" "board controls" "board mirage" "finds mirage" "ledger mirage";
+      "board scoreboard" "board hand" "board controls" "board mirage" "finds mirage" "ledger mirage";
     grid-template-rows: repeat(3, min-content) 1fr auto auto;
     gap: 0.25rem 0.5rem;
   }

@@ -9,8 +9,8 @@ import ./hand { Hand }
 import ./help { Help, hear_key }
 import ./masthead { Masthead }
 import ./mirage { Mirage }
+import ./scoreboard { Scoreboard }
 import ./session
-import ./stars { Goals }
 import ./tally { Finds, Ledger }
 import ./warning { Warning }
 
@@ -22,7 +22,7 @@ view Page() {
     <Masthead/>
     <main>
       <tabs.Panel id="stages" class="playfield">
-        <div class="beside"><Goals/><Finds/><Ledger/></div>
+        <div class="beside"><Scoreboard/><Finds/><Ledger/></div>
         <div class="middle"><Board/></div>
         <div class="beside"><Hand/><Controls/><Mirage/></div>
       </tabs.Panel>

@@ -2,13 +2,13 @@
 import browser
 import icons { Icon }
 import ./aiming
-import ./finish { Finish }
 import ./grid { Cell, Direction, cell_count, middle, neighbor }
 import ./layout { canvas_size, margin }
 import ./motion { scene_of }
 import ./moves
 import ./paint { paint, sharpness }
 import ./playback
+import ./result_card { ResultCard }
 import ./scene { aimed, at_rest }
 import ./shown
 import ./watching
@@ -47,7 +47,7 @@ pub view Board() {
       if shown.game.drops.is_empty() and aiming.aim is none {
         <p class="welcome">"Drop a letter anywhere. Stacks of four topple, and words boom."</p>
       }
-      if shown.game.is_over() and playback.act is none { <Finish/> }
+      if shown.game.is_over() and playback.act is none { <ResultCard/> }
     }
   </div>
 }

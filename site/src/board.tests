@@ -39,8 +39,8 @@ test "with only a keyboard, the mirage is always of the stack that has the focus
   tab.press_in(cell("C3"), "up")
   var rng = random.new(1), games = 0
   while games < 4 {
-    if tab.count(css(".finish")) == 1 {
-      tab.press_in(if games % 2 == 0 { "Try again" } else { css(".finish .primary") }, "enter")
+    if tab.count(css(".result-card")) == 1 {
+      tab.press_in(if games % 2 == 0 { "Try again" } else { css(".result-card .primary") }, "enter")
       games += 1
 
       // Until then, Enter and Space drop nothing after Try again.

@@ -14,7 +14,7 @@ test "the challenge is for the best game, up to its last score, until a higher o
   for (drops, points) in [(the_339, 339), ("D5 C3 B1 D5 B2", 339), ("A2 A2 A1 B1 C1", 10)] {
     tab.click("Try again")
     play(tab, drops)
-    expect tab.texts(css(".finish strong")) == ["{points} points"]
+    expect tab.texts(css(".result-card strong")) == ["{points} points"]
     expect challenge(tab)
       == "Beat my 339 on The Booming Dune No. 60, Dawn: {address}?game=60-dawn-xmaxg"
   }

@@ -78,7 +78,7 @@ test "Finish puts the last letters away, and leaves a finished game like any oth
   tab.click("Finish")
   expect not is_playing(tab) and tops(tab, "B1 C1 D1") == "R A I"
   expect card(tab) == ["Dawn is over", "319 points", "The fox scored 20 more."]
-  expect tab.name_of(css(".finish .stars")) == "2 stars"
+  expect tab.name_of(css(".result-card .stars")) == "2 stars"
   expect tab.texts(css(".ledger :is(h2, dd)")) == ["All 68 letters", "26", "22", "20"]
   expect challenge(tab).ends_with("?game=60-dawn-xm") and copied_dawn(tab) == "★★☆ Dawn 319"
   tab.reload()

@@ -11,8 +11,7 @@ pub fn paint_aim(pen: CanvasRenderingContext2D, cell: Cell) {
   outline(pen, 4.0, "white")
 }
 
-// Marks a stack that would topple.
-pub fn paint_warning(pen: CanvasRenderingContext2D, cell: Cell) {
+pub fn paint_will_topple(pen: CanvasRenderingContext2D, cell: Cell) {
   fill_box(pen, center_of(cell), pitch - 12.0, pitch - 4.0, 18.0, "rgb(255 90 50 / 0.2)")
   outline(pen, 4.0, "#ff6b4a")
 }
@@ -49,7 +48,7 @@ pub fn paint_glow(pen: CanvasRenderingContext2D, glow: Glow) {
 }
 
 // Rings spread out from the middle of a word.
-pub fn paint_sound(pen: CanvasRenderingContext2D, glow: Glow) {
+pub fn paint_rings(pen: CanvasRenderingContext2D, glow: Glow) {
   word = glow.word
   middle = center_of(word.line.cell(word.from)).toward(center_of(word.line.cell(word.to - 1)), 0.5)
   for ring in 0..3 {

@@ -6,7 +6,7 @@ import ./layout {
   Point, canvas_size, center_of, margin, pitch, tile_center, tile_height, tile_width,
 }
 import ./stones { paint_tile }
-import ./marks { paint_aim, paint_banner, paint_chip, paint_glow, paint_sound, paint_warning }
+import ./marks { paint_aim, paint_banner, paint_chip, paint_glow, paint_rings, paint_will_topple }
 import ./scene { Scene }
 
 // The canvas has this many pixels to a unit, which keeps it sharp on a dense screen.
@@ -20,11 +20,11 @@ pub fn paint(pen: CanvasRenderingContext2D, scene: Scene) {
   paint_labels(pen)
   paint_slope(pen)
   for glow in scene.glows { paint_glow(pen, glow) }
-  for cell in scene.will_topple { paint_warning(pen, cell) }
+  for cell in scene.will_topple { paint_will_topple(pen, cell) }
   if scene.aim is some(cell) { paint_aim(pen, cell) }
   for sprite in scene.stacked { paint_tile(pen, sprite) }
   within_slope(pen, () => {
-    for glow in scene.glows { paint_sound(pen, glow) }
+    for glow in scene.glows { paint_rings(pen, glow) }
   })
 
   for sprite in scene.flying { paint_tile(pen, sprite) }

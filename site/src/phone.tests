@@ -81,7 +81,7 @@ test "on the smallest phone, the result card leaves the mirage clear" {
     tiny,
     records: `"2027-03-01 dawn":{"drops":[5,10,11,13,24],"stars":["par"]},"2027-02-28 dusk":{"stars":["par"]}`,
   )
-  expect not tab.bounding_box(css(".finish")).overlaps(tab.bounding_box(css(".mirage")))
+  expect not tab.bounding_box(css(".result-card")).overlaps(tab.bounding_box(css(".mirage")))
 }
 
 // The mirage lists just these words, though a list of more than six may end in a count.
@@ -104,7 +104,7 @@ fn play_by_touch(screen: Screen, has_friend: Bool, days_ago: Int, stage: Stage, 
     open_dune(tab, stage.name)
   }
 
-  expect tab.count(css(".goals .friend")) == if has_friend { 1 } else { 0 }
+  expect tab.count(css(".scoreboard .friend")) == if has_friend { 1 } else { 0 }
   var game = Game(deal(day, stage).puzzle)
   place = tab.bounding_box(css(".cells"))
   for chosen in drops {
@@ -112,7 +112,7 @@ fn play_by_touch(screen: Screen, has_friend: Bool, days_ago: Int, stage: Stage, 
     for step in 1..=5 {
       aimed = chosen / 5 * 5 + (chosen + step) % 5
       tab.tap(cell(name_of(aimed)))
-      expect out_of_view(tab, screen, needed_for_a_drop + [".hint", ".goals"]) == []
+      expect out_of_view(tab, screen, needed_for_a_drop + [".hint", ".scoreboard"]) == []
       expect tab.bounding_box(css(".cells")) == place
       check_words(tab, (game.preview(aimed) else never).finds)
     }
@@ -183,7 +183,7 @@ test "a friend's score is in view along with a drop's preview, and so is their r
     "ATE",
     "Tap it again to drop.",
   ]
-  expect out_of_view(tab, screen, needed_for_a_drop + [".friend > *", ".goals li"]) == []
+  expect out_of_view(tab, screen, needed_for_a_drop + [".friend > *", ".scoreboard li"]) == []
 
   tab.tap("Watch (counts as a hint)")
   for _ in 0..2 { tab.tap("Next drop") }
@@ -206,11 +206,11 @@ test "Finish is in view with a friend's score and a preview, and costs the dune 
     "Finish",
     "9 topples, 13 off the edge, 133 points",
   ]
-  expect out_of_view(tab, screen, needed_for_a_drop + [".friend > *", ".goals li"]) == []
+  expect out_of_view(tab, screen, needed_for_a_drop + [".friend > *", ".scoreboard li"]) == []
   expect tab.bounding_box(css(".cells")).width >= width
   tab.tap("Finish")
-  expect tab.texts(css(".finish strong")) == ["186 points"]
-  expect out_of_view(tab, screen, [".finish :is(strong, button)", ".controls button"]) == []
+  expect tab.texts(css(".result-card strong")) == ["186 points"]
+  expect out_of_view(tab, screen, [".result-card :is(strong, button)", ".controls button"]) == []
 }
 
 test "a replay says whose it is" {
@@ -240,7 +240,7 @@ test "a double tap on Hint or on Finish presses no other button, though a hint m
   expect tab.is_visible("A fox's tracks lead to C3.") and tab.count(css(".hand .tile")) == 4
   expect not tab.overflows_horizontally(css("html, .controls, .controls button"))
   tab.double_click("Finish")
-  expect tab.texts(css(".finish strong")) == ["186 points"]
+  expect tab.texts(css(".result-card strong")) == ["186 points"]
 }
 
 test "the longest clue doesn't push the dune down" {
@@ -255,7 +255,7 @@ test "the longest clue doesn't push the dune down" {
 test "the welcome line and the wordiest result card keep clear of their neighbors, at any size" {
   set_time_limit(240s)
   stage = each("dawn", "dusk")
-  overlay = each(".welcome", ".finish")
+  overlay = each(".welcome", ".result-card")
 
   // A friend and a best game each add to the card.
   (address, best) = each(
@@ -269,14 +269,14 @@ test "the welcome line and the wordiest result card keep clear of their neighbor
       },
     ),
   )
-  drops = if overlay == ".finish" { "5,10,11,13,24" } else { "" }
+  drops = if overlay == ".result-card" { "5,10,11,13,24" } else { "" }
   tab = open_phone(
     tiny,
     records: "\"2027-03-01 {stage}\":\{{best}\"drops\":[{drops}],\"stars\":[\"par\"]},"
       + `"2027-02-28 dusk":{"stars":["par"]}`,
     address: address,
   )
-  expect tab.is_visible("Challenge a friend") == (overlay == ".finish" and best != "")
+  expect tab.is_visible("Challenge a friend") == (overlay == ".result-card" and best != "")
   sizes = [
     (320, 568), (360, 640), (390, 664), (390, 800), (568, 320), (667, 375), (844, 390), (768, 1024),
     (900, 500), (1280, 720),

@@ -48,7 +48,7 @@ pub fn play(tab: BrowserTab, names: Str) {
 pub fn score(tab: BrowserTab) -> Text { tab.texts(css(".score strong, .score small")).join(", ") }
 
 // The result card's heading and sentences.
-pub fn card(tab: BrowserTab) -> List<Text> { tab.texts(css(".finish :is(h2, strong, p)")) }
+pub fn card(tab: BrowserTab) -> List<Text> { tab.texts(css(".result-card :is(h2, strong, p)")) }
 
 // Opens the page with these records saved.
 pub fn resume(records: Str, address: Str = "/") -> BrowserTab {

@@ -7,7 +7,7 @@ import ./goals { Goal }
 import ./grid { Cell }
 import ./leftovers { leftovers_are_left_out, with_leftovers }
 
-// `drops` is the try that's under way. The best score and the stars are from any try.
+// `drops` is the game under way. The best score and the stars are from any game on this dune.
 pub data Record is Json {
   drops: List<Cell> = [],
   best: u32 = 0,
@@ -20,7 +20,7 @@ pub data Record is Json {
 pub fn Record.star_count(self) -> Int { Goal.all.count(goal => @stars.has(goal)) }
 
 // The drops that made the best score, up to the last one that scored. If those that were kept don't
-// make it, the try that's under way may.
+// make it, the game under way may.
 pub fn Record.best_game(self, puzzle: Puzzle) -> List<Cell>? {
   claim if result is some(drops) {
     score_of(puzzle, drops) == @best > 0 and ends_with_score(puzzle, drops)
@@ -37,7 +37,7 @@ pub fn Record.best_game(self, puzzle: Puzzle) -> List<Cell>? {
 pub fn Record.update(edit self, puzzle: Puzzle, drops: [Cell], met: [Goal]) {
   claim @drops == drops and @had_hint == old @had_hint
 
-  // Undo, Reset or a worse try never takes away a star or a best score.
+  // Undo, Reset or a worse game never takes away a star or a best score.
   claim @best == max(old @best, max(score_of(puzzle, old @drops), score_of(puzzle, drops)))
   claim every goal: Goal {
     @stars.has(goal) == ((old @stars).has(goal) or met.has(goal))
@@ -48,17 +48,17 @@ pub fn Record.update(edit self, puzzle: Puzzle, drops: [Cell], met: [Goal]) {
     @best_game(puzzle) == kept
   }
 
-  // A try that beats all before it becomes the best game.
+  // A game that beats all before it becomes the best game.
   claim if score_of(puzzle, drops) > max(old @best, score_of(puzzle, old @drops)) {
     @best_game(puzzle) is some(kept) and kept.is_prefix_of(drops)
   }
 
-  // Once either try has scored the Best, there's a game to show for it.
+  // Once either game has scored the Best, there's a game to show for it.
   claim if @best > 0 and @best == max(score_of(puzzle, old @drops), score_of(puzzle, drops)) {
     @best_game(puzzle) is not none
   }
 
-  // In an older save, the try that's about to be replaced may be the only copy of the best game.
+  // In an older save, the game that's about to be replaced may be the only copy of the best game.
   @keep_if_best(puzzle)
   @drops = drops
   @keep_if_best(puzzle)
@@ -75,7 +75,7 @@ fn Record.keep_if_best(edit self, puzzle: Puzzle) {
   @best_drops = @best_game(puzzle)
 }
 
-// This isn't an `update`, which would raise a Best that the try under way already beats.
+// This isn't an `update`, which would raise a Best that the game under way already beats.
 pub fn Record.finish(edit self, puzzle: Puzzle) {
   claim @drops == with_leftovers(puzzle, old @drops)
   claim score_of(puzzle, @drops) == score_of(puzzle, old @drops)
@@ -86,7 +86,7 @@ pub fn Record.finish(edit self, puzzle: Puzzle) {
   @drops = with_leftovers(puzzle, @drops)
 }
 
-// Adds what `other` has won on the same dune. The try that's under way stays.
+// Adds what `other` has won on the same dune. The game under way stays.
 pub fn Record.merge(edit self, puzzle: Puzzle, other: Record) {
   claim @drops == old @drops and @best == max(old @best, other.best)
   claim @had_hint == (old @had_hint or other.had_hint)
@@ -95,7 +95,7 @@ pub fn Record.merge(edit self, puzzle: Puzzle, other: Record) {
   }
 
   // The higher Best comes with its game. In a tie, the game that was here stays. It's kept
-  // apart from the try that's under way, which the caller may replace.
+  // apart from the game under way, which the caller may replace.
   claim if @best == old @best and (old self).best_game(puzzle) is some(kept) {
     @best_game(puzzle) == kept and @best_drops == kept
   } else if @best == other.best and other.best_game(puzzle) is some(kept) {

@@ -38,10 +38,10 @@ table Damage     | text: Str {
 }
 
 test "every sound record is read back, whatever has become of the others" (
-  entries: List<(Record, Damage?)>,
+  engames: List<(Record, Damage?)>,
 ) {
   var members = List<Text>(), sound = Progress {}
-  for at, (record, damage) in entries {
+  for at, (record, damage) in engames {
     key = key_of(first_day.plus_days(at / 3) else never, Stage.all[at % 3])
     members.push("{json.quote(key)}:{damage?.text else json.encode(record)}")
     if damage is none { sound.records[key] = record }
@@ -65,19 +65,19 @@ expect read_progress(`{"records":7}`) is none and read_progress("") is none
 fn dawn() -> Puzzle { deal(Date { year: 2027, month: 3, day: 1 }, :dawn).puzzle }
 
 // Starts afresh, and saves after each drop, as the page does.
-fn Record.try_again(edit self, puzzle: Puzzle, drops: [Cell]) {
+fn Record.play_afresh(edit self, puzzle: Puzzle, drops: [Cell]) {
   for count in 0..=drops.size { @update(puzzle, drops[..count], []) }
 }
 
 test "the best game ends at its last score, and only a higher score replaces it" {
   puzzle = dawn()
   var record = Record {}
-  record.try_again(puzzle, [5])
+  record.play_afresh(puzzle, [5])
   expect record.best_game(puzzle) is none
-  record.try_again(puzzle, [23, 12, 24, 24, 20])
+  record.play_afresh(puzzle, [23, 12, 24, 24, 20])
   expect record.best == 319 and record.best_game(puzzle) == [23, 12]
   for drops in [[23, 12, 0, 23, 6], [23, 12, 1, 23, 6], [5, 5, 0, 1, 2]] {
-    record.try_again(puzzle, drops.map(cell => Cell(cell)))
+    record.play_afresh(puzzle, drops.map(cell => Cell(cell)))
     expect record.best == 339 and record.best_game(puzzle) == [23, 12, 0, 23, 6]
   }
 }
@@ -86,9 +86,9 @@ test "a Best without drops that score it stays, until a game equals it" {
   puzzle = dawn()
   var record = Record { drops: [23, 12], best: 339, best_drops: each(none, [23], []) }
   expect record.best_game(puzzle) is none
-  record.try_again(puzzle, [23, 12, 1, 23])
+  record.play_afresh(puzzle, [23, 12, 1, 23])
   expect record.best == 339 and record.best_game(puzzle) is none
-  record.try_again(puzzle, [23, 12, 1, 23, 6])
+  record.play_afresh(puzzle, [23, 12, 1, 23, 6])
   expect record.best == 339 and record.best_game(puzzle) == [23, 12, 1, 23, 6]
 }
 
@@ -101,13 +101,13 @@ test "the game that's under way in an older save is kept, if it equals or beats 
   expect record.best == 319 and record.best_game(puzzle) == [23, 12]
 }
 
-test "after any tries, the best game is the earliest to reach the top score, and stops there" (
-  tries: [[Cell; 5]; 4],
+test "after any games, the best game is the earliest to reach the top score, and stops there" (
+  games: [[Cell; 5]; 4],
   old_best: u8,
 ) {
   puzzle = dawn()
   var record = Record { best: old_best }, seen = List<Game>()
-  for drops in tries {
+  for drops in games {
     for count in 0..=5 {
       record.update(puzzle, drops[..count], [])
       seen.push(Game.replay(puzzle, drops[..count]))

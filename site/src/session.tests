@@ -6,13 +6,13 @@ import ./player {
 with test_tabs
 
 fn earned(tab: BrowserTab) -> List<Bool> {
-  List.filled_by(3, at => tab.count(css(".goals li:nth-child({at + 1}) .earned")) == 1)
+  List.filled_by(3, at => tab.count(css(".scoreboard li:nth-child({at + 1}) .earned")) == 1)
 }
 
 test "the goals are stated, and each earns its own star, but not before it's been seen" {
   set_time_limit(120s)
   tab = open_tab("/")
-  expect tab.texts(css(".goals li")) == [
+  expect tab.texts(css(".scoreboard li")) == [
     "Boom the buried word R U I N S Your first drop can do it, in row 4.",
     "Boom 5 words (0 so far)",
     "Match the fox's 339",
@@ -80,7 +80,7 @@ test "Undo after Try again brings back the result card, until a reload" {
   wait(600ms)
   tab.click("Try again")
   tab.click("Undo")
-  expect tab.texts(css(".finish strong")) == ["339 points"] and stars_on_tabs(tab) == [3, 0, 0]
+  expect tab.texts(css(".result-card strong")) == ["339 points"] and stars_on_tabs(tab) == [3, 0, 0]
   wait(600ms)
   tab.click("Try again")
   tab.reload()

@@ -182,7 +182,7 @@ fn Diary.check_screen(self, seat: Seat) {
   game = Game.replay(deal(seat.day, seat.stage).puzzle, seat.show?.made else record.drops)
   best = if record.best > 0 { ", Best {record.best}" } else { "" }
   expect seat.tab.texts(css(".score strong, .score small")).join(", ") == "{game.score()}{best}"
-  expect seat.tab.count(css(".goals .earned")) == record.stars.size
+  expect seat.tab.count(css(".scoreboard .earned")) == record.stars.size
   expect seat.tab.count(css(".hand .tile")) == 5 - game.drops.size
   expect seat.tab.is_disabled("Undo")
     == (seat.show is not none or (record.drops.is_empty() and seat.offer.is_empty()))

@@ -5,8 +5,8 @@ import ./game { Puzzle }
 import ./goals { Goal }
 import ./progress { Progress, Record }
 
-// `has_own_try` is false if the tab has left the dune's drops alone, as a hint does.
-data Entry { puzzle: Puzzle, record: Record, has_own_try: Bool }
+// `has_own_game` is false if the tab has left the dune's drops alone, as a hint does.
+data Entry { puzzle: Puzzle, record: Record, has_own_game: Bool }
 
 pub type Unsaved { entries: Map<(Date, Stage), Entry> }
 
@@ -21,8 +21,8 @@ pub fn Unsaved.note(
   record: Record,
   has_new_drops: Bool,
 ) {
-  has_own_try = has_new_drops or @entries.get((day, stage))?.has_own_try == true
-  @entries[(day, stage)] = Entry { puzzle, record, has_own_try }
+  has_own_game = has_new_drops or @entries.get((day, stage))?.has_own_game == true
+  @entries[(day, stage)] = Entry { puzzle, record, has_own_game }
 }
 
 pub fn Unsaved.added_to(self, stored: Progress) -> Progress {
@@ -39,7 +39,7 @@ pub fn Unsaved.added_to(self, stored: Progress) -> Progress {
   for dune, entry in @entries {
     progress.change(dune.0, dune.1, record => {
       record.merge(entry.puzzle, entry.record)
-      if entry.has_own_try { record.drops = entry.record.drops }
+      if entry.has_own_game { record.drops = entry.record.drops }
     })
   }
 

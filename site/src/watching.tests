@@ -34,7 +34,7 @@ test "the best game outlasts Try again and a reload, and watching it leaves my g
     expect count(tab) == "Drop {at + 1} of 5" and score(tab) == "{points}, Best 339"
   }
 
-  expect tab.is_disabled("Next drop") and tab.count(css(".finish")) == 0
+  expect tab.is_disabled("Next drop") and tab.count(css(".result-card")) == 0
   expect tab.texts(css(".ledger dd")) == ["18", "28", "22"] and tab.count(css(".finds li")) == 9
   expect tab.texts(css(".mirage p")) == ["That's the replay's last drop."]
   tab.click("Back")
@@ -56,7 +56,7 @@ test "a replay leaves a Reset undoable" {
   for key in ["u", "r"] { tab.press(key) }
   tab.click("Close")
   tab.click("Undo")
-  expect tab.texts(css(".finish strong")) == ["339 points"]
+  expect tab.texts(css(".result-card strong")) == ["339 points"]
 }
 
 test "Play from here makes the drops so far my game, and ends the offer to undo a Reset" {

@@ -8,7 +8,7 @@
   place-items: center;
 }
 
-.finish {
+.result-card {
   display: grid;
   justify-items: center;
   gap: 0.2rem;
@@ -18,7 +18,7 @@
   text-align: center;
 }
 
-.arriving .finish { pointer-events: none; }
+.arriving .result-card { pointer-events: none; }
 
 .earned-here { font-size: 2.2rem; line-height: 1; }
 strong { font: 700 2rem/1.2 var(--font-heading); font-variant-numeric: lining-nums; }
@@ -44,7 +44,7 @@ p {
 
 /* On a small dune, the card shrinks to stay within it. */
 @container (max-width: 25rem) {
-  .finish { gap: 0.1rem; width: 96%; padding: 2.5cqi; }
+  .result-card { gap: 0.1rem; width: 96%; padding: 2.5cqi; }
   .earned-here { font-size: 8cqi; }
   strong { font-size: 7.5cqi; }
   p { font-size: 3.9cqi; line-height: 1.35; }

@@ -9,7 +9,7 @@ import ./session
 import ./shown
 import ./stars { StarRow }
 
-pub view Finish() {
+pub view ResultCard() {
   live days = streak(shown.progress, session.day)
 
   // The card comes up under the pointer. Until it has faded in, a click was meant for the dune.
@@ -21,7 +21,7 @@ pub view Finish() {
   }
 
   <div class="veil" class.arriving={@is_arriving}>
-    <section class="panel finish" aria-label="Result">
+    <section class="panel result-card" aria-label="Result">
       <h2>"{session.stage.title} is over"</h2>
       <div class="earned-here"><StarRow record={shown.record}/></div>
       <strong>"{shown.game.score()} points"</strong>

@@ -14,7 +14,7 @@ test "the card comes after the last drop has played out, and leads on to the nex
   tab.click(cell("B2"))
   expect card(tab)
     == ["Dawn is over", "339 points", "You matched the fox.", "That's 2 days in a row with a star."]
-  expect tab.name_of(css(".finish .stars")) == "3 stars"
+  expect tab.name_of(css(".result-card .stars")) == "3 stars"
   wait(600ms)
   tab.click("On to Noon")
   expect card(tab).is_empty()
@@ -41,7 +41,7 @@ test "a game that beats the fox is told by how much, even if the word stayed bur
     "You outfoxed the fox by 337.",
     "RUINS stayed buried this time.",
   ]
-  expect tab.name_of(css(".finish .stars")) == "2 stars"
+  expect tab.name_of(css(".result-card .stars")) == "2 stars"
   expect tab.texts(css(".ledger :is(h2, dd)")) == ["All 68 letters", "17", "36", "15"]
   expect challenge(tab).ends_with("?game=60-dawn-usil")
 }
@@ -53,7 +53,7 @@ test "an earlier day's Dusk leads on to no other dune, and says nothing of midni
   open_dune(tab, "dusk")
   play(tab, "C2 B4 B2 C1 A2")
   expect card(tab) == ["Dusk is over", "231 points", "You matched the fox."]
-  expect tab.texts(css(".finish button")) == ["Try again", "Copy result", "Challenge a friend"]
+  expect tab.texts(css(".result-card button")) == ["Try again", "Copy result", "Challenge a friend"]
   expect copied_result(tab) == "The Booming Dune No. 1\n☆☆☆ Dawn 0\n☆☆☆ Noon 0\n★★★ Dusk 231"
 }
 

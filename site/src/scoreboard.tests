@@ -17,7 +17,7 @@ test "nobody on the fox's trail is led to give up" with test_tabs, Clock = may_2
   tab = open_tab("/")
   open_dune(tab, "dusk")
   for name in ["A2", "D3"] { tab.double_click(cell(name)) }
-  expect tab.texts(css(".goals .buried"))
+  expect tab.texts(css(".scoreboard .buried"))
     == ["Boom the buried word S T O R M A gem is gone. A plain tile will do."]
   tab.double_click(cell("E1"))
   expect tab.texts(css(".clue")) == ["Uncovered!"]
