@@ -1,28 +1,23 @@
 import test_tabs { BrowserTab, css, open_tab, wait }
-import ./player { cell }
+import ./player { Device, date, play }
 
-with test_tabs, LocalDate = March { day: 5 }
+with test_tabs, LocalDate = Device { today: "2027-03-05" }
 
-// A device whose date the test sets, to a day of March 2027.
-shared type March { day: Int }
-
-March is LocalDate {
-  fn now(self) -> Date? { Date { year: 2027, month: 3, day: @day } }
-}
+fn march(day: Int) -> Text { "2027-03-{day.zero_pad(2)}" }
 
 // The page looks at the date now and then.
 fn set_clock_to(day: Int) {
-  LocalDate.day = day
+  LocalDate.today = march(day)
   wait(21s)
 }
 
 fn shows_march(tab: BrowserTab, day: Int) -> Bool {
-  tab.texts(css(".date")) == ["No. {59 + day} · Mar {day}, 2027"]
+  date(tab) == "No. {59 + day} · Mar {day}, 2027"
 }
 
 test "when the clock goes back, the game stays open and there's a way to today" {
   tab = open_tab("/")
-  tab.double_click(cell("C3"))
+  play(tab, "C3")
   set_clock_to(1)
   expect shows_march(tab, 5) and tab.count(css(".hand .tile")) == 4 and tab.is_disabled("Next day")
   tab.click(each("Previous day", "Today"))
@@ -39,7 +34,7 @@ const todays = [20, 19, 17, 9, 10, 12, 28, 11, 11, 5, 25, 2]
 test "wherever the clock goes, each of the day's buttons works or isn't offered" {
   set_time_limit(180s)
   button = each("Previous day", "Next day", "Today")
-  LocalDate.day = todays[0]
+  LocalDate.today = march(todays[0])
   tab = open_tab("/")
   var shown = todays[0]
   for today in todays[1..] {

@@ -1,4 +1,4 @@
-import test_tabs { css, open_tab, wait }
+import test_tabs { css, open_tab }
 import ./player { challenge, open_dune, play, resume, score, the_339 }
 
 with test_tabs

@@ -1,7 +1,7 @@
-import test_tabs { BrowserTab, css, open_tab, wait }
+import test_tabs { BrowserTab, css, open_tab }
 import ./player {
   card, cell, challenge, copied_result, drop_on, is_playing, next_drop, open_dune, play, resume,
-  score, stack_at, stacks, stars_on_tabs, the_339,
+  score, stack_at, stacks, stars_on_tabs, the_339, tops, try_again,
 }
 
 with test_tabs
@@ -23,11 +23,9 @@ test "following the hints earns all three stars on the hardest dune" {
 
 test "someone who finds the whole trail unaided isn't marked as having had a hint" {
   tab = open_tab("/")
-  for name in ["D5", "C3", "A1", "D5", "B2"] { tab.double_click(cell(name)) }
+  play(tab, the_339)
   tab.press("h")
-  wait(600ms)
-  tab.click("Copy result")
-  expect tab.copied() == "The Booming Dune No. 60\n★★★ Dawn 339\n☆☆☆ Noon 0\n☆☆☆ Dusk 0"
+  expect copied_result(tab) == "The Booming Dune No. 60\n★★★ Dawn 339\n☆☆☆ Noon 0\n☆☆☆ Dusk 0"
 }
 
 test "off the trail, a hint counts down the drops to undo, and goes when the dune is left" {
@@ -47,29 +45,23 @@ fn copied_dawn(tab: BrowserTab) -> Text { copied_result(tab).lines()[1] }
 
 test "a hint is free on a dune that has all three stars" {
   tab = open_tab("/")
-  for name in ["D5", "C3", "A1", "D5", "B2"] { tab.double_click(cell(name)) }
-  wait(600ms)
-  tab.click("Try again")
+  play(tab, the_339)
+  try_again(tab)
   tab.click("Hint")
   expect tab.is_visible("A fox's tracks lead to D5.")
-  for name in ["D5", "C3", "A1", "D5", "B2"] { tab.double_click(cell(name)) }
+  play(tab, the_339)
   expect copied_dawn(tab) == "★★★ Dawn 339"
 }
 
 test "a hint before the third star is marked, and a free one leaves the mark" {
   tab = open_tab("/")
   for _ in 0..2 {
-    tab.double_click(cell("D5"))
+    play(tab, "D5")
     tab.click("Hint")
-    for name in ["C3", "A1", "D5", "B2"] { tab.double_click(cell(name)) }
+    play(tab, "C3 A1 D5 B2")
     expect copied_dawn(tab) == "★★★ Dawn 339 (with hints)"
     tab.click("Try again")
   }
-}
-
-// The top letters of these stacks, as in "R A I".
-fn tops(tab: BrowserTab, names: Str) -> Text {
-  names.words().list().map(name => Text(stack_at(tab, name).words().list()[1])).join(" ")
 }
 
 test "Finish puts the last letters away, and leaves a finished game like any other" {
@@ -103,8 +95,7 @@ test "F finishes too, and Undo after Try again brings that game back" {
   expect card(tab) == told and tops(tab, "B5 E5 B1 D1") == "K R A I"
   expect tab.texts(css(".ledger dd")) == ["63", "5", "0"]
   finished = stacks(tab)
-  wait(600ms)
-  tab.click("Try again")
+  try_again(tab)
   tab.click("Undo")
   expect card(tab) == told and stacks(tab) == finished
 }

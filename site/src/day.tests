@@ -1,22 +1,19 @@
-import clock { FakeClock }
 import test_tabs { BrowserTab, css, open_tab }
-import ./player { cell, open_dune }
+import ./calendar { LocalDate }
+import ./player { Device, cell, date, open_dune, play }
 
-fn april_2() -> FakeClock {
-  FakeClock { ms: (time.parse("2027-04-02T09:00:00Z") else never).ms() }
-}
+with test_tabs, LocalDate = Device { today: "2027-04-02" }
 
 // Returns what the mirage said, having seen that the drop booms the same words.
 fn preview_and_drop(tab: BrowserTab, name: Str) -> List<Text> {
   tab.hover(cell(name))
   forecast = tab.texts(css(".mirage :is(.summary, li)"))
-  tab.double_click(cell(name))
+  play(tab, name)
   expect tab.texts(css(".finds li")) == forecast[1..]
   forecast
 }
 
-test "dunes from April 1 are dealt and played with the longer list"
-    with test_tabs, Clock = april_2() {
+test "dunes from April 1 are dealt and played with the longer list" {
   tab = open_tab("/")
   tab.click("Previous day")
   open_dune(tab, "noon")
@@ -26,8 +23,7 @@ test "dunes from April 1 are dealt and played with the longer list"
   expect tab.is_visible("Match the fox's 258")
 }
 
-test "earlier dunes keep their list, even when they're played in April"
-    with test_tabs, Clock = april_2() {
+test "earlier dunes keep their list, even when they're played in April" {
   set_time_limit(120s)
   tab = open_tab("/")
   for _ in 0..2 { tab.click("Previous day") }
@@ -40,7 +36,7 @@ test "earlier dunes keep their list, even when they're played in April"
   expect tab.is_visible("Match the fox's 340")
 
   for _ in 0..29 { tab.click("Previous day") }
-  expect tab.texts(css(".date")) == ["No. 60 · Mar 1, 2027"]
+  expect date(tab) == "No. 60 · Mar 1, 2027"
   [summary] = preview_and_drop(tab, "B2") else panic("no word booms")
   expect summary.starts_with("28 topples") and summary.ends_with("no word")
 }

@@ -1,15 +1,10 @@
-import test_tabs { BrowserTab, css, open_tab, wait }
-import time { Date }
+import test_tabs { BrowserTab, css, open_tab }
 import ./calendar { LocalDate }
-import ./player { cell, challenge, next_drop, open_dune, play, score, stars_on_tabs, the_339 }
-
-with test_tabs, LocalDate = Device { today: Date { year: 2027, month: 3, day: 1 } }
-
-shared type Device { today: Date }
-
-Device is LocalDate {
-  fn now(self) -> Date? { @today }
+import ./player {
+  Device, cell, challenge, copied_result, next_drop, open_dune, play, score, stars_on_tabs, the_339,
 }
+
+with test_tabs, LocalDate = Device { today: "2027-03-01" }
 
 fn friend(tab: BrowserTab) -> List<Text> { tab.texts(css(".friend > *")) }
 
@@ -66,9 +61,7 @@ test "a link keeps my game, shows on its dune alone, and is free to watch with t
   expect friend(tab) == ["Your friend scored 319", "Watch"]
   tab.click("Watch")
   tab.click("Close")
-  wait(600ms)
-  tab.click("Copy result")
-  expect (tab.copied() else never).lines()[1] == "★★★ Dawn 339"
+  expect copied_result(tab).lines()[1] == "★★★ Dawn 339"
 
   open_dune(tab, "noon")
   expect friend(tab) == []
@@ -119,7 +112,7 @@ test "a link that's refused says why, and today opens as usual" {
 }
 
 test "on a later day, a link opens its own dune, with that dune's words" {
-  LocalDate.today = Date { year: 2027, month: 4, day: 2 }
+  LocalDate.today = "2027-04-02"
   (code, opened, points) = each(
     ("90-dusk-g", "No. 90 · Mar 31, 2027, Dusk", 215),
     ("91-noon-k", "No. 91 · Apr 1, 2027, Noon", 10),
@@ -139,7 +132,7 @@ test "a challenge plays out the same drops, words and points for someone else, m
   (boast, path) = challenge(mine).cut_text("https://page.test")
   expect boast.ends_with(" on The Booming Dune No. 59, Dusk: ")
 
-  LocalDate.today = Date { year: 2027, month: 9, day: 9 }
+  LocalDate.today = "2027-09-09"
   theirs = open_tab(path else never, browser: "friend")
   theirs.click("Watch (counts as a hint)")
   shown = css(".replay p, .score strong, .finds li, .ledger dd, .hand .tile, .mirage .reading")

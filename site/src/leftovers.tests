@@ -1,9 +1,8 @@
 import time { Date }
 import ./day { Stage }
 import ./deal { deal }
-import ./dune { Tile }
 import ./grid { name_of }
-import ./sketch { clockwise, dune_of }
+import ./sketch { puzzle_of }
 
 // The cells that Finish adds to these drops, as in "B1 C1 D1".
 fn laid(puzzle: Puzzle, drops: [Cell]) -> Text {
@@ -11,11 +10,6 @@ fn laid(puzzle: Puzzle, drops: [Cell]) -> Text {
 }
 
 fn march_first(stage: Stage) -> Puzzle { deal(Date { year: 2027, month: 3, day: 1 }, stage).puzzle }
-
-fn puzzle_of(rows: [Str], hand: Str) -> Puzzle {
-  tiles = List.filled_by(hand.size, at => Tile { id: 1000 + at, letter: Char(hand[at]) })
-  Puzzle.of(dune_of(rows), tiles, clockwise, "OASIS", :original) else panic("it's quiet")
-}
 
 test "each letter goes on the lowest stack, and on the first of those that are as low" {
   expect laid(march_first(:dawn), [23, 12]) == "B1 C1 D1"

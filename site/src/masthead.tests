@@ -1,9 +1,7 @@
-import test_tabs { BrowserTab, css, open_blank_tab, open_tab, wait }
-import ./player { cell, drop_on, is_playing, stars_on_tabs }
+import test_tabs { css, open_blank_tab, open_tab, wait }
+import ./player { cell, date, drop_on, is_playing, stars_on_tabs }
 
 with test_tabs
-
-fn date(tab: BrowserTab) -> Text { tab.texts(css(".date")).join("") }
 
 test "an earlier day has its own dunes and stars, and tomorrow's can't be seen" {
   tab = open_tab("/")

@@ -1,20 +1,10 @@
 import test_tabs { BrowserTab, css, open_tab, wait }
-import ./player { cell, drop_on, is_playing, paint_at, stack_at }
+import ./player { cell, drop_on, is_playing, paint_at, stack_at, the_339, tops }
 
 with test_tabs
 
 // The top letters in one of the mirage's two pictures, in reading order and without bare cells.
 fn pictured(tab: BrowserTab, selector: Str) -> Text { tab.texts(css(selector)).join("") }
-
-fn top_letters(tab: BrowserTab) -> Text {
-  var letters = ""
-  for at in 0..25 {
-    label = tab.name_of(css("#cell-{at}")).replace("gem ", "")
-    if not label.ends_with("bare") { letters.add(label[4..5]) }
-  }
-
-  letters
-}
 
 test "the mirage shows the settled dune, its words and their points, and changes nothing" {
   tab = open_tab("/")
@@ -46,12 +36,13 @@ test "each drop of a game ends just as its mirage did" {
   set_time_limit(120s)
   tab = open_tab("/")
   var promised = List<Text>()
-  for name in ["D5", "C3", "A1", "D5", "B2"] {
+  for name in the_339.words() {
     tab.hover(cell(name))
     final = pictured(tab, ".final .tile")
     promised.append(tab.texts(css(".mirage li")))
     drop_on(tab, name)
-    expect top_letters(tab) == final and tab.texts(css(".finds li")) == promised
+    expect tops(tab).replace("gem ", "").replace(" ", "") == final
+    expect tab.texts(css(".finds li")) == promised
   }
 
   expect promised.size == 9

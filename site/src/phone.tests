@@ -6,7 +6,7 @@ import ./deal { deal }
 import ./game { Game, score_of }
 import ./grid { Cell, name_of }
 import ./link { Link }
-import ./player { cell, open_dune }
+import ./player { cell, march_1, open_dune, resume_in }
 import ./scoring { Find }
 
 with test_tabs
@@ -21,8 +21,7 @@ fn open_phone(screen: Screen, records: Str = "", address: Str = "/") -> BrowserT
   tab = open_blank_tab()
   tab.add_touch_screen()
   tab.resize(screen.width, screen.height)
-  tab.store(:local, "progress", "\{\"records\":\{{records}}}")
-  tab.visit(address)
+  resume_in(tab, records, address)
   tab
 }
 
@@ -96,7 +95,7 @@ fn check_words(tab: BrowserTab, finds: [Find]) {
 
 // Previews each stack of the row before each drop. A hint is up, since that takes room too.
 fn play_by_touch(screen: Screen, has_friend: Bool, days_ago: Int, stage: Stage, drops: [Cell]) {
-  day = Date { year: 2027, month: 3, day: 1 }.plus_days(-days_ago) else never
+  day = march_1.plus_days(-days_ago) else never
   link = Link { day, stage, drops }
   tab = open_phone(screen, address: if has_friend { "/?game={link.code()}" } else { "/" })
   if not has_friend {

@@ -2,7 +2,7 @@ import test_tabs { css, open_tab, wait }
 import ./grid { name_of }
 import ./player {
   card, cell, challenge, copied_result, drop_on, is_playing, open_dune, play, resume, stack_at,
-  the_339,
+  the_339, try_again, wait_for_card,
 }
 
 with test_tabs
@@ -15,7 +15,7 @@ test "the card comes after the last drop has played out, and leads on to the nex
   expect card(tab)
     == ["Dawn is over", "339 points", "You matched the fox.", "That's 2 days in a row with a star."]
   expect tab.name_of(css(".result-card .stars")) == "3 stars"
-  wait(600ms)
+  wait_for_card()
   tab.click("On to Noon")
   expect card(tab).is_empty()
     and tab.is_visible("Match the fox's 304")
@@ -26,8 +26,7 @@ test "a poor game is told what it missed, and can be tried again" {
   tab = resume(`"2027-03-01 dawn":{"drops":[5,10,11,13,24]}`)
   expect card(tab)
     == ["Dawn is over", "0 points", "The fox scored 339 more.", "RUINS stayed buried this time."]
-  wait(600ms)
-  tab.click("Try again")
+  try_again(tab)
   expect card(tab).is_empty() and stack_at(tab, "A2") == "A2: O on T"
   expect tab.texts(css(".mirage h2")) == ["Mirage"]
 }
@@ -103,9 +102,7 @@ test "the copied result has each dune's best, and owns up to hints" {
   tab.click("Hint")
   drop_on(tab, "C4")
   expect tab.is_visible("The wind brings three new dunes at midnight.")
-  wait(600ms)
-  tab.click("Copy result")
-  expect tab.copied()
+  expect copied_result(tab)
     == "The Booming Dune No. 60\n★☆☆ Dawn 186\n☆☆☆ Noon 0\n★★★ Dusk 347 (with hints)"
 }
 

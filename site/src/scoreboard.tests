@@ -1,49 +1,46 @@
-import clock { FakeClock }
 import random
 import test_tabs { css, open_tab }
-import time
+import ./calendar { LocalDate }
 import ./day { Stage }
 import ./deal { deal }
 import ./game { Game }
 import ./grid { Cell, name_of }
-import ./player { cell, is_playing, open_dune }
+import ./player { Device, cell, is_playing, march_1, open_dune, play }
 
-fn may_29() -> FakeClock {
-  FakeClock { ms: (time.parse("2027-05-29T09:00:00Z") else never).ms() }
-}
+with test_tabs
 
-test "nobody on the fox's trail is led to give up" with test_tabs, Clock = may_29() {
+test "nobody on the fox's trail is led to give up" with LocalDate = Device { today: "2027-05-29" } {
   set_time_limit(120s)
   tab = open_tab("/")
   open_dune(tab, "dusk")
-  for name in ["A2", "D3"] { tab.double_click(cell(name)) }
+  play(tab, "A2 D3")
   expect tab.texts(css(".scoreboard .buried"))
     == ["Boom the buried word S T O R M A gem is gone. A plain tile will do."]
-  tab.double_click(cell("E1"))
+  play(tab, "E1")
   expect tab.texts(css(".clue")) == ["Uncovered!"]
 }
 
-test "the clue says when a letter of the word has run out" with test_tabs {
+test "the clue says when a letter of the word has run out" {
   set_time_limit(120s)
   tab = open_tab("/")
   open_dune(tab, "dusk")
 
   // BLAZE has the dune's only Z.
-  for name in ["A2", "A3", "B3", "D3", "E5"] { tab.double_click(cell(name)) }
+  play(tab, "A2 A3 B3 D3 E5")
   expect tab.texts(css(".clue")) == ["A gem is gone, and there's no spare."]
 }
 
-test "the clue asks for a Reset once the drops that it names are spent" with test_tabs {
+test "the clue asks for a Reset once the drops that it names are spent" {
   tab = open_tab("/")
-  tab.double_click(cell("A2"))
+  play(tab, "A2")
   expect tab.texts(css(".clue")) == ["Reset, and your first drop can do it, in row 4."]
   tab.click("Undo")
   expect tab.texts(css(".clue")) == ["Your first drop can do it, in row 4."]
 
   open_dune(tab, "noon")
-  tab.double_click(cell("C3"))
+  play(tab, "C3")
   expect tab.texts(css(".clue")) == ["Your first 2 drops can do it, in row 3."]
-  tab.double_click(cell("C1"))
+  play(tab, "C1")
   expect tab.texts(css(".clue")) == ["Reset, and your first 2 drops can do it, in row 3."]
 }
 
@@ -53,7 +50,7 @@ fn keeps_the_gems(game: Game, onto: Cell) -> Bool {
     and not (after.dune.scored + after.dune.lost).any(tile => tile.is_gem)
 }
 
-test "with every gem in play, the clue only promises drops that are still to come" with test_tabs {
+test "with every gem in play, the clue only promises drops that are still to come" {
   set_time_limit(120s)
   tab = open_tab("/")
   var rng = random.new(1)
@@ -64,7 +61,7 @@ test "with every gem in play, the clue only promises drops that are still to com
       if made < named { copy promise } else { promise.replace("Your", "Reset, and your") }
     })
 
-    var game = Game(deal(time.Date { year: 2027, month: 3, day: 1 }, stage).puzzle)
+    var game = Game(deal(march_1, stage).puzzle)
     for made in 0..5 {
       quiet = List.filled_by(25, at => at).filter(at => keeps_the_gems(game, at))
       onto = quiet[rng.below(quiet.size)]

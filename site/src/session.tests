@@ -1,6 +1,7 @@
-import test_tabs { BrowserTab, css, open_blank_tab, open_tab, wait }
+import test_tabs { BrowserTab, css, open_tab, wait }
 import ./player {
-  cell, drop_on, is_playing, open_dune, play, resume, score, stack_at, stars_on_tabs, the_339,
+  cell, date, drop_on, is_playing, open_dune, play, resume, resume_in, save_of, score, stack_at,
+  stars_on_tabs, the_339, try_again,
 }
 
 with test_tabs
@@ -44,10 +45,10 @@ test "the buried word earns its star whichever tiles spell it" {
   tab = open_tab("/")
   for _ in 0..57 { tab.click("Previous day") }
   open_dune(tab, "dusk")
-  expect tab.texts(css(".date")) == ["No. 3 · Jan 3, 2027"]
+  expect date(tab) == "No. 3 · Jan 3, 2027"
 
   // This spells STORM with a plain T, and then four more words.
-  tab.double_click(cell("A1"))
+  play(tab, "A1")
   expect tab.texts(css(".finds li.buried")) == ["STORM 180"]
   expect tab.texts(css(".clue")) == ["Uncovered!"] and earned(tab)[0]
 }
@@ -62,7 +63,7 @@ test "Reset keeps the stars and the best score" {
 
 test "Undo takes back a Reset all at once, and then one drop at a time" {
   tab = open_tab("/")
-  for name in ["D5", "C3"] { tab.double_click(cell(name)) }
+  play(tab, "D5 C3")
   played = tab.screen()
   for _ in 0..2 { tab.press("r") }
   expect score(tab) == "0, Best 319" and tab.is_enabled("Undo") and tab.is_disabled("Reset")
@@ -76,13 +77,11 @@ test "Undo takes back a Reset all at once, and then one drop at a time" {
 
 test "Undo after Try again brings back the result card, until a reload" {
   tab = open_tab("/")
-  for name in ["D5", "C3", "A1", "D5", "B2"] { tab.double_click(cell(name)) }
-  wait(600ms)
-  tab.click("Try again")
+  play(tab, the_339)
+  try_again(tab)
   tab.click("Undo")
   expect tab.texts(css(".result-card strong")) == ["339 points"] and stars_on_tabs(tab) == [3, 0, 0]
-  wait(600ms)
-  tab.click("Try again")
+  try_again(tab)
   tab.reload()
   expect tab.is_disabled("Undo")
 }
@@ -103,7 +102,7 @@ test "holding U counts as one press" {
 // The Reset comes while the second drop is still playing out.
 fn open_and_reset() -> BrowserTab {
   tab = open_tab("/")
-  tab.double_click(cell("D5"))
+  play(tab, "D5")
   tab.click(cell("C3"))
   tab.click("Reset")
   tab
@@ -111,7 +110,7 @@ fn open_and_reset() -> BrowserTab {
 
 test "a drop after a Reset gives up the old game" {
   tab = open_and_reset()
-  tab.double_click(cell("A2"))
+  play(tab, "A2")
   tab.click("Undo")
   expect stack_at(tab, "A2") == "A2: O on T" and score(tab) == "0, Best 319"
   expect tab.is_disabled("Undo")
@@ -130,7 +129,7 @@ test "so does opening another dune or day" {
 test "so does another tab's drop on this dune, even if it's taken back" {
   tab = open_and_reset()
   other = open_tab("/")
-  other.double_click(cell("A2"))
+  play(other, "A2")
   wait(10ms)
   other.click("Undo")
   wait(10ms)
@@ -151,7 +150,7 @@ test "hints, choosing the open dune and another tab's play elsewhere leave a Res
   other = open_tab("/")
   other.click("Hint")
   open_dune(other, "noon")
-  other.double_click(cell("C3"))
+  play(other, "C3")
   wait(10ms)
   tab.click("Undo")
   expect score(tab) == "319, Best 319"
@@ -189,21 +188,16 @@ test "two tabs play one game, even if one undoes a drop that the other is playin
 }
 
 test "a saved game that's damaged is started afresh, and one that's too long is cut short" {
-  tab = open_blank_tab()
-  tab.store(:local, "progress", `{"records":{"2027-03-01 dawn":{"drops":[99]}}}`)
-  tab.visit("/")
+  tab = resume(`"2027-03-01 dawn":{"drops":[99]}`)
   expect tab.texts(css(".hand .tile")).size == 5
-  tab.store(:local, "progress", `{"records":{"2027-03-01 dawn":{"drops":[23,12,0,23,6,1,1]}}}`)
-  tab.reload()
+  resume_in(tab, `"2027-03-01 dawn":{"drops":[23,12,0,23,6,1,1]}`)
   tab.click("Undo")
   expect tab.texts(css(".hand .tile")) == ["I"]
 }
 
 test "one damaged record doesn't take the other dunes' stars and games with it" {
-  damaged = `{"records":{"2027-02-28 dusk":{"drops":[99]},"2027-03-01 dawn":{"drops":[23],"best":186,"stars":["buried"]}}}`
-  tab = open_blank_tab()
-  tab.store(:local, "progress", damaged)
-  tab.visit("/")
+  damaged = `"2027-02-28 dusk":{"drops":[99]},"2027-03-01 dawn":{"drops":[23],"best":186,"stars":["buried"]}`
+  tab = resume(damaged)
   expect score(tab) == "186, Best 186" and stars_on_tabs(tab) == [1, 0, 0]
 
   // They outlast the next save too, and the text that couldn't all be read is set aside.
@@ -212,7 +206,7 @@ test "one damaged record doesn't take the other dunes' stars and games with it" 
   tab.reload()
   open_dune(tab, "dawn")
   expect score(tab) == "186, Best 186" and stars_on_tabs(tab)[0] == 1
-  expect tab.stored(:local, "progress.replaced") == damaged
+  expect tab.stored(:local, "progress.replaced") == save_of(damaged)
 }
 
 test "the game goes on when nothing can be saved" {

@@ -10,7 +10,7 @@ import ./game { Game }
 import ./goals { Goal }
 import ./grid { Cell, name_of }
 import ./leftovers { with_leftovers }
-import ./player { cell, next_drop, open_dune }
+import ./player { next_drop, open_dune, play, score }
 import ./progress { Progress, Record }
 
 with test_tabs
@@ -70,8 +70,7 @@ fn Diary.drop(edit self, seat: Seat, onto: Cell) {
   edit record = @records.get_or_insert((seat.day, seat.stage), Record {})
   if record.drops.size == 5 { return }
 
-  // The second click skips to the end of the drop.
-  seat.tab.double_click(cell(name_of(onto)))
+  play(seat.tab, name_of(onto))
   record.drops.push(onto)
   dealt = deal(seat.day, seat.stage)
   game = Game.replay(dealt.puzzle, record.drops)
@@ -86,7 +85,7 @@ fn Diary.take_step(edit self, edit seat: Seat, step: Step, edit rng: random.Rng)
   drops = copy @record(seat.day, seat.stage).drops
   dune = (seat.day, seat.stage)
   match step {
-    :follow | :stray if seat.show is not none => seat.tab.double_click(cell(name_of(rng.below(25))))
+    :follow | :stray if seat.show is not none => play(seat.tab, name_of(rng.below(25)))
     :undo | :reset | :hint | :finish if seat.show is not none => seat.tab.press(step.name[..1])
     :follow => @drop(seat, trail[min(drops.size, 4)])
     :stray => @drop(seat, rng.below(25))
@@ -181,7 +180,7 @@ fn Diary.check_screen(self, seat: Seat) {
   record = @record(seat.day, seat.stage)
   game = Game.replay(deal(seat.day, seat.stage).puzzle, seat.show?.made else record.drops)
   best = if record.best > 0 { ", Best {record.best}" } else { "" }
-  expect seat.tab.texts(css(".score strong, .score small")).join(", ") == "{game.score()}{best}"
+  expect score(seat.tab) == "{game.score()}{best}"
   expect seat.tab.count(css(".scoreboard .earned")) == record.stars.size
   expect seat.tab.count(css(".hand .tile")) == 5 - game.drops.size
   expect seat.tab.is_disabled("Undo")

@@ -1,6 +1,6 @@
 import test_tabs { BrowserTab, becomes_true, css, open_tab, wait }
 import ./player {
-  cell, is_playing, next_drop, open_dune, play, resume, score, stack_at, stacks, the_339,
+  cell, is_playing, next_drop, open_dune, play, resume, score, stack_at, stacks, the_339, try_again,
 }
 
 with test_tabs
@@ -18,8 +18,7 @@ test "the best game outlasts Try again and a reload, and watching it leaves my g
   set_time_limit(120s)
   tab = open_tab("/")
   play(tab, the_339)
-  wait(600ms)
-  tab.click("Try again")
+  try_again(tab)
   play(tab, "A2")
   tab.reload()
   saved = tab.stored(:local, "progress")
