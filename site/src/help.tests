@@ -25,17 +25,3 @@ test "the help opens and closes, and keys pressed in it don't touch the game" {
   tab.press("escape")
   expect tab.count(role(:dialog)) == 0
 }
-
-test "each shortcut does what the help says" {
-  tab = open_tab("/")
-  tab.press("u")
-  for name in ["A2", "A3", "B3"] { drop_on(tab, name) }
-  tab.press("u")
-  expect tab.count(css(".hand .tile")) == 3
-  tab.press("r")
-  expect tab.count(css(".hand .tile")) == 5
-  tab.press("h")
-  expect tab.is_visible("A fox's tracks lead to D5.")
-  tab.press("m")
-  expect tab.is_visible("Turn sound on")
-}

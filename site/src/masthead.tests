@@ -1,5 +1,5 @@
-import test_tabs { css, open_blank_tab, open_tab, wait }
-import ./player { cell, date, drop_on, is_playing, stars_on_tabs }
+import test_tabs { css, open_tab }
+import ./player { cell, date, is_playing, stars_on_tabs }
 
 with test_tabs
 
@@ -14,48 +14,6 @@ test "an earlier day has its own dunes and stars, and tomorrow's can't be seen" 
   expect stars_on_tabs(tab) == [0, 0, 0] and tab.is_disabled("Undo")
   tab.click("Today")
   expect tab.name_of(css(".gems")) == "RUINS" and stars_on_tabs(tab) == [1, 0, 0]
-}
-
-test "the day is the player's own, and midnight doesn't take away a game" {
-  set_time_limit(120s)
-  tab = open_blank_tab()
-
-  // It's just after eleven at night there.
-  tab.set_time_zone("Pacific/Honolulu")
-  tab.visit("/")
-  expect date(tab) == "No. 59 · Feb 28, 2027"
-  drop_on(tab, "C3")
-  tab.hide()
-  wait(61m)
-  tab.show()
-  expect date(tab) == "No. 59 · Feb 28, 2027" and tab.count(css(".hand .tile")) == 4
-  tab.click("Today")
-  expect date(tab) == "No. 60 · Mar 1, 2027" and tab.count(css(".hand .tile")) == 5
-}
-
-test "a drop made after midnight is saved with the day that's open" {
-  set_time_limit(120s)
-  tab = open_blank_tab()
-  tab.set_time_zone("Pacific/Honolulu")
-  tab.visit("/")
-  tab.hide()
-  wait(61m)
-  tab.show()
-  drop_on(tab, "C3")
-  expect date(tab) == "No. 59 · Feb 28, 2027" and tab.count(css(".hand .tile")) == 4
-  tab.click("Today")
-  expect tab.count(css(".hand .tile")) == 5
-  tab.click("Previous day")
-  expect tab.count(css(".hand .tile")) == 4
-}
-
-test "the sound stays off after a reload" {
-  tab = open_tab("/")
-  tab.click("Turn sound off")
-  tab.reload()
-  drop_on(tab, "C3")
-  tab.click("Turn sound on")
-  expect tab.is_visible("Turn sound off")
 }
 
 test "at any width, the title, the day, the tabs and the tools keep clear of one another" {

@@ -90,6 +90,9 @@ pub fn stars_on_tabs(tab: BrowserTab) -> List<Int> {
   List.filled_by(3, at => tab.count(css("[role=tab]:nth-child({at + 1}) .earned")))
 }
 
+// The heading, and then how many letters are on the dune, in words and off the edge.
+pub fn ledger(tab: BrowserTab) -> List<Text> { tab.texts(css(".ledger :is(h2, dd)")) }
+
 // The result card's heading and sentences.
 pub fn card(tab: BrowserTab) -> List<Text> { tab.texts(css(".result-card :is(h2, strong, p)")) }
 

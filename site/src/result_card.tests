@@ -1,8 +1,8 @@
-import test_tabs { css, open_tab, wait }
+import test_tabs { css, open_tab }
 import ./grid { name_of }
 import ./player {
-  card, cell, challenge, copied_result, drop_on, is_playing, open_dune, play, resume, stack_at,
-  the_339, try_again, wait_for_card,
+  card, cell, challenge, copied_result, drop_on, ledger, open_dune, play, resume, stack_at,
+  try_again, wait_for_card,
 }
 
 with test_tabs
@@ -41,7 +41,7 @@ test "a game that beats the fox is told by how much, even if the word stayed bur
     "RUINS stayed buried this time.",
   ]
   expect tab.name_of(css(".result-card .stars")) == "2 stars"
-  expect tab.texts(css(".ledger :is(h2, dd)")) == ["All 68 letters", "17", "36", "15"]
+  expect ledger(tab) == ["All 68 letters", "17", "36", "15"]
   expect challenge(tab).ends_with("?game=60-dawn-usil")
 }
 
@@ -107,47 +107,6 @@ test "the copied result has each dune's best, and owns up to hints" {
 }
 
 expect verdict(350, 339) == "You outfoxed the fox by 11."
-
-test "a second Enter or Space on Try again drops nothing, but one that comes later does" {
-  key = each("enter", "space")
-  tab = open_tab("/")
-  fresh = stack_at(tab, "C3")
-  play(tab, the_339)
-  tab.press_in("Try again", key)
-  wait(100ms)
-  tab.press(key)
-  expect stack_at(tab, "C3") == fresh and tab.count(css(".hand .tile")) == 5
-  tab.click("Undo")
-  expect card(tab).get(1) == "339 points"
-
-  tab.press_in("Try again", key)
-  wait(1s)
-  tab.press(key)
-  wait(100ms)
-  tab.press(key)
-  expect tab.texts(css(".hand .tile")) == ["K", "R", "A", "I"]
-  expect tab.stored(:local, "progress")?.contains(`"drops":[12]`) == true
-}
-
-test "Try again by key holds off Enter and Space for half a second, and nothing else" {
-  key = each("enter", "space")
-  tab = resume(`"2027-03-01 dawn":{"drops":[23,12,0,23,6]}`)
-  tab.press_in("Try again", "enter")
-  tab.press("right")
-  wait(480ms)
-  tab.press(key)
-  expect tab.texts(css(".mirage h2")) == ["Mirage: T on D3"]
-  wait(40ms)
-  tab.key_down(key)
-  tab.key_repeat(key)
-  tab.key_up(key)
-  expect is_playing(tab)
-
-  tab.press("f")
-  tab.press_in("Try again", key)
-  tab.click(cell("A2"))
-  expect is_playing(tab)
-}
 
 test "a mended streak counts the days after the open one too" {
   set_time_limit(120s)

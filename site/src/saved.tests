@@ -8,12 +8,37 @@ import ./game { Game }
 import ./goals { Goal }
 import ./grid { Cell, name_of }
 import ./leftovers { with_leftovers }
-import ./player { card, challenge, open_dune, play, score, stars_on_tabs, the_339 }
+import ./player {
+  card, cell, challenge, drop_on, open_dune, play, resume, resume_in, save_of, score, stars_on_tabs,
+  the_339,
+}
 import ./progress { Progress, Record }
 
 with test_tabs
 
 const not_saved = "Your changes couldn't be saved on this device."
+
+test "a saved game that's damaged is started afresh, and one that's too long is cut short" {
+  tab = resume(`"2027-03-01 dawn":{"drops":[99]}`)
+  expect tab.texts(css(".hand .tile")).size == 5
+  resume_in(tab, `"2027-03-01 dawn":{"drops":[23,12,0,23,6,1,1]}`)
+  tab.click("Undo")
+  expect tab.texts(css(".hand .tile")) == ["I"]
+}
+
+test "one damaged record doesn't take the other dunes' stars and games with it" {
+  damaged = `"2027-02-28 dusk":{"drops":[99]},"2027-03-01 dawn":{"drops":[23],"best":186,"stars":["buried"]}`
+  tab = resume(damaged)
+  expect score(tab) == "186, Best 186" and stars_on_tabs(tab) == [1, 0, 0]
+
+  // They outlast the next save too, and the text that couldn't all be read is set aside.
+  open_dune(tab, "noon")
+  tab.click(cell("C3"))
+  tab.reload()
+  open_dune(tab, "dawn")
+  expect score(tab) == "186, Best 186" and stars_on_tabs(tab)[0] == 1
+  expect tab.stored(:local, "progress.replaced") == save_of(damaged)
+}
 
 test "a save that's cut short opens a fresh dune with no warning, and its text is set aside" {
   cut_short = `{"records":{"2027-03-01 dawn":{"dro`
@@ -25,6 +50,14 @@ test "a save that's cut short opens a fresh dune with no warning, and its text i
   play(tab, "D5")
   tab.reload()
   expect score(tab) == "186, Best 186" and tab.stored(:local, "progress.unread") == cut_short
+}
+
+test "the game goes on when nothing can be saved" {
+  tab = open_tab("/")
+  tab.set_storage_full(true)
+  drop_on(tab, "C3")
+  drop_on(tab, "A1")
+  expect tab.texts(css(".hand .tile")) == ["R", "A", "I"]
 }
 
 // D5 is saved and C3 isn't. The warning has been dismissed, and storage is still full.

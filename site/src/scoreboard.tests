@@ -1,13 +1,70 @@
 import random
-import test_tabs { css, open_tab }
+import test_tabs { BrowserTab, css, open_tab }
 import ./calendar { LocalDate }
 import ./day { Stage }
 import ./deal { deal }
 import ./game { Game }
 import ./grid { Cell, name_of }
-import ./player { Device, cell, is_playing, march_1, open_dune, play }
+import ./player {
+  Device, cell, date, drop_on, is_playing, march_1, open_dune, play, score, stars_on_tabs,
+}
 
 with test_tabs
+
+fn earned(tab: BrowserTab) -> List<Bool> {
+  List.filled_by(3, at => tab.count(css(".scoreboard li:nth-child({at + 1}) .earned")) == 1)
+}
+
+test "the goals are stated, and each earns its own star, but not before it's been seen" {
+  set_time_limit(120s)
+  tab = open_tab("/")
+  expect tab.texts(css(".scoreboard li")) == [
+    "Boom the buried word R U I N S Your first drop can do it, in row 4.",
+    "Boom 5 words (0 so far)",
+    "Match the fox's 339",
+  ]
+
+  tab.click(cell("D5"))
+  expect earned(tab) == [false, false, false] and score(tab) == "0"
+  tab.click(cell("D5"))
+  expect earned(tab) == [true, false, false] and score(tab) == "186, Best 186"
+  for name in ["C3", "A1", "D5"] { drop_on(tab, name) }
+  expect earned(tab) == [true, true, false] and tab.is_visible("(8 so far)")
+  drop_on(tab, "B2")
+  expect score(tab) == "339, Best 339" and stars_on_tabs(tab) == [3, 0, 0]
+}
+
+test "the buried word earns its star whichever tiles spell it" {
+  set_time_limit(120s)
+  tab = open_tab("/")
+  for _ in 0..57 { tab.click("Previous day") }
+  open_dune(tab, "dusk")
+  expect date(tab) == "No. 3 · Jan 3, 2027"
+
+  // This spells STORM with a plain T, and then four more words.
+  play(tab, "A1")
+  expect tab.texts(css(".finds li.buried")) == ["STORM 180"]
+  expect tab.texts(css(".clue")) == ["Uncovered!"] and earned(tab)[0]
+}
+
+test "Reset keeps the stars and the best score" {
+  tab = open_tab("/")
+  drop_on(tab, "D5")
+  tab.click("Reset")
+  drop_on(tab, "C3")
+  expect score(tab) == "70, Best 186" and earned(tab) == [true, false, false]
+}
+
+test "the clue says when a gem is gone, and when the word is out" {
+  tab = open_tab("/")
+
+  // This makes NOT in row 4, which takes the gem N. There's a plain one in B2.
+  drop_on(tab, "E4")
+  expect tab.texts(css(".clue")) == ["A gem is gone. A plain tile will do."]
+  tab.click("Undo")
+  drop_on(tab, "D5")
+  expect tab.texts(css(".clue")) == ["Uncovered!"]
+}
 
 test "nobody on the fox's trail is led to give up" with LocalDate = Device { today: "2027-05-29" } {
   set_time_limit(120s)

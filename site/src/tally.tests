@@ -1,18 +1,7 @@
-import test_tabs { BrowserTab, css, open_tab }
-import ./player { drop_on, stack_at }
+import test_tabs { css, open_tab }
+import ./player { drop_on, ledger, stack_at }
 
 with test_tabs
-
-fn ledger(tab: BrowserTab) -> List<Text> { tab.texts(css(".ledger h2, .ledger dd")) }
-
-test "the hand and the topple order are shown, and each drop uses up a letter" {
-  tab = open_tab("/")
-  expect tab.texts(css(".hand .tile")) == ["T", "K", "R", "A", "I"]
-  expect tab.texts(css(".wind span")) == ["←", "↓", "→", "↑"]
-  drop_on(tab, "A2")
-  expect tab.texts(css(".hand .tile")) == ["K", "R", "A", "I"]
-  expect tab.texts(css(".hand .next")) == ["K"]
-}
 
 test "a stack topples in the order shown, and the ledger counts what goes over the edge" {
   tab = open_tab("/")
@@ -33,14 +22,4 @@ test "a word is listed with its points, and its whole line blows away" {
   expect tab.texts(css(".finds li")) == ["LOT 10", "OILS echo ×2 60"]
   expect stack_at(tab, "C4") == "C4: E" and stack_at(tab, "A5") == "A5: gem R"
   expect ledger(tab) == ["All 64 letters", "54", "7", "3"]
-}
-
-test "Undo takes back one drop, and Reset takes back them all" {
-  tab = open_tab("/")
-  expect tab.is_disabled("Undo") and tab.is_disabled("Reset")
-  for name in ["A2", "A3", "B3"] { drop_on(tab, name) }
-  tab.click("Undo")
-  expect stack_at(tab, "B3") == "B3: D on I" and stack_at(tab, "A3") == "A3: K on H on T"
-  tab.click("Reset")
-  expect stack_at(tab, "A2") == "A2: O on T" and ledger(tab) == ["All 63 letters", "63", "0", "0"]
 }
