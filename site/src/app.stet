@@ -6,7 +6,8 @@ import ./calendar { DeviceDate, LocalDate }
 import ./controls { Controls }
 import ./desert { Desert }
 import ./hand { Hand }
-import ./help { Help, hear_key }
+import ./help { Help }
+import ./keys { ShortcutList }
 import ./masthead { Masthead }
 import ./mirage { Mirage }
 import ./scoreboard { Scoreboard }
@@ -17,7 +18,7 @@ import ./warning { Warning }
 with LocalDate = DeviceDate {}
 
 view Page() {
-  <div class="page light {session.stage.name}" on.keydown={hear_key(event)}>
+  <div class="page light {session.stage.name}" on.keydown={keys.run_shortcut(event)}>
     <Desert/>
     <Masthead/>
     <main>
@@ -27,7 +28,7 @@ view Page() {
         <div class="beside"><Hand/><Controls/><Mirage/></div>
       </tabs.Panel>
     </main>
-    <Help/>
+    <Help shortcut_list={ShortcutList}/>
     <Warning/>
     <toasts.ToastList/>
   </div>

@@ -3,6 +3,7 @@ import browser
 import icons { Icon }
 import ./aiming
 import ./grid { Cell, Direction, cell_count, middle, neighbor }
+import ./keys
 import ./layout { canvas_size, margin }
 import ./motion { scene_of }
 import ./moves
@@ -80,7 +81,7 @@ view Cells() {
         on.pointermove={if is_mouse(event) { aiming.point_at(cell) }}
         on.focus={@tab_stop = cell}
         on.keyup.tab={aiming.point_at(cell)}
-        on.keydown={if is_key_too_many(event) { event.prevent_default() }}
+        on.keydown={keys.guard_stack(event)}
         on.keydown.escape={aiming.stop()}
         on.keydown.up.prevent={step(cell, :north)}
         on.keydown.right.prevent={step(cell, :east)}
@@ -93,24 +94,6 @@ view Cells() {
       </button>
     }
   </div>
-}
-
-// For a button that's about to go, or to be disabled. For someone who pressed it with a key, which
-// counts no clicks, the aim goes with the focus.
-pub fn return_to_dune(event: PointerEvent) {
-  Window.focus("cell-{middle}")
-  if event.click_count == 0 { aiming.point_at(middle) } else { aiming.stop() }
-}
-
-// While this runs, Enter and Space don't press a stack.
-pub action hold_off_keys() {
-  restart if running
-
-  await sleep(500ms)
-}
-
-fn is_key_too_many(event: KeyEvent) -> Bool {
-  event.key is "Enter" | " " and (event.repeat or hold_off_keys.running)
 }
 
 fn is_mouse(event: PointerEvent) -> Bool { not event.touch and not event.pen }

@@ -1,8 +1,8 @@
 // Undo, Reset, Hint and Finish.
 import icons { Icon }
-import ./board { return_to_dune }
 import ./grid { name_of }
 import ./hints { Hint }
+import ./keys
 import ./moves
 import ./shown
 
@@ -11,7 +11,7 @@ pub view Controls() {
     <button
       disabled={not moves.is_enabled(:undo)}
       on.click={moves.use(:undo)}
-      on.keydown.enter={if event.repeat { event.prevent_default() }}
+      on.keydown.enter={keys.guard_undo(event)}
     >
       <Icon name={icons.undo_2}/>"Undo"
     </button>
@@ -25,7 +25,7 @@ pub view Controls() {
       disabled={not moves.is_enabled(:finish)}
       on.click={
         moves.use(:finish)
-        return_to_dune(event)
+        keys.return_to_dune(event)
       }
     >
       <Icon name={icons.flag}/>"Finish"

@@ -1,42 +1,13 @@
-// How to play, and the keyboard's shortcuts.
+// How to play.
 import widgets/dialog
-import widgets/shortcuts { Command }
 import ./deal { hand_size }
-import ./moves
-import ./replay_buttons { close_replay }
 import ./scoring { base_points, buried_bonus }
-import ./sound
-
-type Shortcut = undo | reset | hint | finish | close_replay | sound | help
-
-const commands: List<Command<Shortcut>> = [
-  Command { id: :undo, label: "Undo", keys: "u" },
-  Command { id: :reset, label: "Reset", keys: "r" },
-  Command { id: :hint, label: "Hint", keys: "h" },
-  Command { id: :finish, label: "Finish", keys: "f" },
-  Command { id: :close_replay, label: "Close a replay", keys: "escape" },
-  Command { id: :sound, label: "Sound on or off", keys: "m" },
-  Command { id: :help, label: "How to play", keys: "?" },
-]
 
 var is_open = false
-var listener = shortcuts.Listener()
 
 pub fn open() { @is_open = true }
 
-pub fn hear_key(event: KeyEvent) {
-  match @listener.press(event, commands) else return {
-    :undo => if not event.repeat { moves.use(:undo) }
-    :reset => moves.use(:reset)
-    :hint => moves.use(:hint)
-    :finish => moves.use(:finish)
-    :close_replay => close_replay()
-    :sound => sound.toggle()
-    :help => open()
-  }
-}
-
-pub view Help() {
+pub view Help(shortcut_list: view()) {
   if @is_open {
     <dialog.Dialog class="help" aria-label="How to play" on.close={@is_open = false}>
       <h2 tabindex="-1" autofocus>"How to play"</h2>
@@ -54,7 +25,7 @@ pub view Help() {
           "Tab to the dune, aim with the arrow keys, and drop with Enter or Space. "
           "In a replay, Enter presses Next drop, and Tab reaches the other buttons."
         </p>
-        <shortcuts.Sheet commands={commands}/>
+        shortcut_list()
       </details>
       <button class="primary" on.click={@is_open = false}>"Play"</button>
     </dialog.Dialog>

@@ -1,6 +1,6 @@
 // The buttons that open a replay, and those that work it.
-import ./board { return_to_dune }
 import ./challenge { ChallengeButton }
+import ./keys
 import ./moves
 import ./replay { Replay }
 import ./shown
@@ -31,12 +31,6 @@ pub view Friend() {
 fn watch_friend() {
   watching.watch_friend()
   Window.focus("next-drop")
-}
-
-pub fn close_replay() {
-  was_mine = watching.replay?.is_mine else return
-  watching.stop_watching()
-  Window.focus(if was_mine { "watch-best" } else { "watch-friend" })
 }
 
 // These don't take the place of Undo, Reset and Hint, or a double click on Close would press one.
@@ -78,14 +72,14 @@ pub view ReplayControls(replay: Replay) {
     >
       "Next drop"
     </button>
-    <button on.click={close_replay()}>"Close"</button>
+    <button on.click={keys.close_replay()}>"Close"</button>
     if replay.is_mine {
       <div class="mine">
         <button
           disabled={replay.count == 0}
           on.click={
             moves.play_from_here()
-            return_to_dune(event)
+            keys.return_to_dune(event)
           }
         >
           "Play from here"

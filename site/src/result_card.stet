@@ -1,8 +1,8 @@
 // The card that lies over the dune once the last letter has been played out.
 import icons { Icon }
-import ./board { return_to_dune }
 import ./calendar
 import ./challenge { ChallengeButton }
+import ./keys
 import ./moves
 import ./report { share_text, streak }
 import ./session
@@ -67,7 +67,7 @@ view Onward() {
         class="primary"
         on.click={
           moves.open_stage(next)
-          return_to_dune(event)
+          keys.return_to_dune(event)
         }
       >
         "On to {next.title}"<Icon name={icons.arrow_right}/>
@@ -78,10 +78,8 @@ view Onward() {
     <button
       on.click={
         moves.use(:reset)
-        return_to_dune(event)
-
-        // One more press would drop a letter, and then Undo couldn't bring the game back.
-        if event.click_count == 0 { board.hold_off_keys() }
+        keys.return_to_dune(event)
+        keys.guard_try_again(event)
       }
     >
       "Try again"

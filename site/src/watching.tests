@@ -1,5 +1,7 @@
 import test_tabs { BrowserTab, becomes_true, css, open_tab, wait }
-import ./player { cell, is_playing, next_drop, open_dune, play, resume, score, stack_at, stacks, the_339, try_again }
+import ./player {
+  cell, is_playing, next_drop, open_dune, play, resume, score, stack_at, stacks, the_339, try_again,
+}
 
 with test_tabs
 
