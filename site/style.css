@@ -2,6 +2,22 @@
 
 @palette { color: #b4481b; gray: warm }
 
+/* The layouts. With no query, the page is a laptop's, with a column on each side of the dune. A
+   tablet has one column beside it, and a phone stacks everything. A phone that's sideways has the
+   dune on the left and the rest on the right. app.css places the parts.
+
+     Tablet            (max-width: 60rem), (max-height: 30rem)
+     Narrow tablet     (44rem < width <= 52rem) and (height > 30rem)
+     Phone             (max-width: 44rem), (max-height: 30rem)
+     Narrow phone      (max-width: 21rem)
+     Sideways          (max-height: 30rem) and (min-width: 35rem)
+     Narrow sideways   (max-height: 30rem) and (35rem <= width <= 44rem)
+
+   They build on one another: a phone also gets the tablet's rules, and the narrow and sideways
+   layouts add to those. CSS can't name a query, so each sheet repeats the ones that it needs, in
+   this order and under these names. To move a boundary, change it in every sheet, and in
+   masthead.tests and test/scroll-bar.mjs, which try the header just past it. */
+
 :root {
   --radius: 12px;
   --font-sans: "Avenir Next", "Segoe UI", system-ui, sans-serif;
@@ -89,7 +105,7 @@
 
 .tile.gem { background: var(--gem); }
 
-/* A phone, upright or sideways. */
+/* Phone. */
 @media (max-width: 44rem), (max-height: 30rem) {
   .panel { padding: 0.35rem 0.5rem; border-radius: 0.75rem; }
   .panel h2 { margin-bottom: 0.2rem; font-size: 0.62rem; }

@@ -34,10 +34,13 @@ await withTab("2027-12-30", async tab => {
   assert.deepEqual(await tab.run(misplacedParts), [])
 })
 
+// A layout has the least room just past the boundary where it begins. site/style.css lists them.
+const rem = 16
+const layoutWidths = { narrowTablet: 44 * rem + 1, tablet: 52 * rem + 1, laptop: 60 * rem + 1 }
+
 // So it does at any width, with a date that's as long, and with one whose number has grown.
 await withTab("2029-12-30", async tab => {
-  const widerLayouts = [705, 833, 961]
-  const widths = [...Array.from({ length: 60 }, (_, at) => 320 + 8 * at), ...widerLayouts]
+  const widths = [...Array.from({ length: 60 }, (_, at) => 320 + 8 * at), ...Object.values(layoutWidths)]
   const misplaced = []
   for (const number of [328, 1059]) {
     await tab.visit(`/?game=${number}-dawn-a`)

@@ -13,7 +13,7 @@
   padding-top: 2.2rem;
 }
 
-/* On a tablet the dune keeps one column beside it, and on a phone none. */
+/* Tablet. The dune keeps one column beside it. */
 @media (max-width: 60rem), (max-height: 30rem) {
   .playfield {
     grid-template-columns: minmax(0, clamp(20rem, 100dvh - 6rem, 44rem)) 17rem;
@@ -34,9 +34,9 @@
   .playfield :global(.ledger) { grid-area: ledger; }
 }
 
-/* On a phone, the dune gets the height that the other parts of a drop leave it. That's in svh, so
-   that it stays put as the browser's bars come and go. The mirage is the last of those parts, since
-   it's the one that grows. */
+/* Phone. The dune gets the height that the other parts of a drop leave it. That's in svh, so that
+   it stays put as the browser's bars come and go. The mirage is the last of those parts, since it's
+   the one that grows. */
 @media (max-width: 44rem), (max-height: 30rem) {
   .playfield {
     grid-template-columns: minmax(0, 32rem);
@@ -47,6 +47,9 @@
     padding-inline: 0.5rem;
   }
 
+  /* The 23.1rem is the height of those parts, as measured at 390 by 664: 5.75 for the header, 5.15
+     for the scoreboard, 3.5 for the hand, 2.4 for the controls, 5.05 for the mirage down to its
+     pictures, and five gaps of 0.25. If one of them grows, so must this. */
   .middle {
     justify-self: center;
     width: min(100% + 1rem, max(100svh - 23.1rem, 18rem) - var(--friend, 0rem));
@@ -56,7 +59,7 @@
   .playfield:has(:global(.friend)) { --friend: 1.7rem; }
 }
 
-/* Sideways, the dune has the left to itself. */
+/* Sideways. The dune has the left to itself. */
 @media (max-height: 30rem) and (min-width: 35rem) {
   .playfield {
     grid-template-columns: min(100% - 19.5rem, max(100svh - 3.25rem, 18rem)) minmax(0, 27rem);

@@ -68,16 +68,17 @@ canvas {
   pointer-events: none;
 }
 
-/* Upright, there's only room below row 5 for one line, which may be wider than the dune. */
+/* Phone. Upright, there's only room below row 5 for one line, which may be wider than the dune. */
 @media (max-width: 44rem), (max-height: 30rem) {
   .welcome { inset-inline: calc(50% - 50vw); padding: 0.15em 0.4em; }
 }
 
-/* The vw above counts any scroll bar, which the line mustn't reach. */
+/* Narrow phone. The vw above counts any scroll bar, which the line mustn't reach. */
 @media (max-width: 21rem) {
   .welcome { letter-spacing: -0.02em; }
 }
 
+/* Sideways. */
 @media (max-height: 30rem) and (min-width: 35rem) {
   .welcome { inset-inline: 0; }
 }

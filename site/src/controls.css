@@ -30,8 +30,9 @@ button:hover:enabled { background: white; }
   font-size: 0.85rem;
 }
 
-/* A hint shares the buttons' row, so that it doesn't push the mirage off the screen. Finish
-   stays put beyond it, so that a double tap on Hint or on Finish can't press another button. */
+/* Phone. A hint shares the buttons' row, so that it doesn't push the mirage off the screen.
+   Finish stays put beyond it, so that a double tap on Hint or on Finish can't press another
+   button. */
 @media (max-width: 44rem), (max-height: 30rem) {
   .controls { grid-template-columns: repeat(3, 1fr) auto 18%; column-gap: 0; }
   button { min-height: 2.4rem; font-size: 0.72rem; }

@@ -51,6 +51,7 @@ ol {
   font-size: 0.7rem;
 }
 
+/* Phone. */
 @media (max-width: 44rem), (max-height: 30rem) {
   .hand { grid-template-columns: auto 1fr; gap: 0.7rem; }
   ol { gap: 0.2rem; height: 1.9rem; }

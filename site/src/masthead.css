@@ -92,15 +92,17 @@ h1 {
 
 .tools button:hover { background: white; }
 
+/* Tablet. */
 @media (max-width: 60rem), (max-height: 30rem) {
   .tools .wide-only { display: none; }
 }
 
-/* On a narrow tablet, the stars go under each tab's name, to leave room for the title and the day. */
+/* Narrow tablet. The stars go under each tab's name, to leave room for the title and the day. */
 @media (44rem < width <= 52rem) and (height > 30rem) {
   .stages :global([role="tab"]) { flex-direction: column; gap: 0; padding-block: 0.25rem; }
 }
 
+/* Phone. */
 @media (max-width: 44rem), (max-height: 30rem) {
   header {
     grid-template-columns: 1fr auto;
@@ -124,11 +126,12 @@ h1 {
   }
 }
 
-/* A scroll bar may take some of even the narrowest window. */
+/* Narrow phone. A scroll bar may take some of even the narrowest window. */
 @media (max-width: 21rem) {
   .stages :global([role="tab"]) { gap: 0.15rem; }
 }
 
+/* Sideways. */
 @media (max-height: 30rem) and (min-width: 35rem) {
   header { grid-template-columns: 1fr auto auto; gap: 0.4rem; max-width: none; }
   hgroup { display: flex; flex-wrap: wrap; align-items: center; gap: 0 0.6rem; }
@@ -136,6 +139,7 @@ h1 {
   .stages :global([role="tab"]) { padding-inline: 0.4rem; font-size: 0.8rem; }
 }
 
+/* Narrow sideways. */
 @media (max-height: 30rem) and (35rem <= width <= 44rem) {
   .stages :global([role="tab"]) { flex-direction: column; gap: 0; }
 }

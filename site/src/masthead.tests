@@ -16,6 +16,16 @@ test "an earlier day has its own dunes and stars, and tomorrow's can't be seen" 
   expect tab.name_of(css(".gems")) == "RUINS" and stars_on_tabs(tab) == [1, 0, 0]
 }
 
+const rem = 16
+
+// A layout has the least room just past the boundary where it begins. style.css lists them.
+const layout_widths: List<Int> = [
+  35 * rem + 1,  // Sideways
+  44 * rem + 1,  // Narrow tablet, or sideways and no longer narrow
+  52 * rem + 1,  // Tablet
+  60 * rem + 1,  // Laptop
+]
+
 test "at any width, the title, the day, the tabs and the tools keep clear of one another" {
   set_time_limit(240s)
   height = each(1024, 390)
@@ -24,8 +34,7 @@ test "at any width, the title, the day, the tabs and the tools keep clear of one
   // An earlier day has a Today button too.
   if each(false, true) { tab.click("Previous day") }
 
-  // These add the narrowest width of each layout.
-  widths = List.filled_by(30, at => 320 + 24 * at) + [561, 705, 720, 768, 820, 833, 961, 1280]
+  widths = List.filled_by(30, at => 320 + 24 * at) + layout_widths + [720, 768, 820, 1280]
   for width in widths {
     tab.resize(width, height)
     boxes = tab.bounding_boxes(css("h1, .days > *, [role=tab], .tools button"))

@@ -57,7 +57,7 @@ figcaption {
   font-weight: 700;
 }
 
-/* The words and points come first, and the pictures may be below the screen. */
+/* Phone. The words and points come first, and the pictures may be below the screen. */
 @media (max-width: 44rem), (max-height: 30rem) {
   .mirage { gap: 0.3rem; }
   .pictures { grid-template-columns: repeat(2, minmax(0, 8rem)); justify-content: center; }

@@ -54,6 +54,7 @@ button:not(.primary) { background: var(--well); }
 
 .mine button { padding: 0 0.2rem; font-size: 0.72rem; white-space: normal; }
 
+/* Phone. */
 @media (max-width: 44rem), (max-height: 30rem) {
   button { min-height: 2rem; padding: 0 0.2rem; font-size: 0.72rem; }
   .watch-best { min-height: 1.5rem; padding: 0; border-radius: 0.4rem; font-size: 0.62rem; }

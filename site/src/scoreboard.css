@@ -54,11 +54,12 @@ li :global(.star) { font-size: 1.2rem; }
   font-size: 1.1rem;
 }
 
-/* Where the goals are above the mirage, a replay's buttons take their place. */
+/* Tablet. Where the goals are above the mirage, a replay's buttons take their place. */
 @media (max-width: 60rem), (max-height: 30rem) {
   :global(.replay) + ul { display: none; }
 }
 
+/* Phone. */
 @media (max-width: 44rem), (max-height: 30rem) {
   .scoreboard {
     display: grid;

@@ -70,6 +70,7 @@ i {
   border-radius: 50%;
 }
 
+/* Phone. */
 @media (max-width: 44rem), (max-height: 30rem) {
   ul { gap: 0.15rem; }
   li { padding: 0 0.3rem; font-size: 0.68rem; }
