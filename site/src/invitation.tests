@@ -1,6 +1,8 @@
 import test_tabs { BrowserTab, css, open_tab }
 import ./calendar { LocalDate }
-import ./player { Device, cell, challenge, copied_result, next_drop, open_dune, play, score, stars_on_tabs, the_339 }
+import ./player {
+  Device, cell, challenge, copied_result, next_drop, open_dune, play, score, stars_on_tabs, the_339,
+}
 
 with test_tabs, LocalDate = Device { today: "2027-03-01" }
 
