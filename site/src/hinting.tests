@@ -38,6 +38,16 @@ test "off the trail, a hint counts down the drops to undo, and goes when the dun
   expect tab.count(css(".hint, .tracks")) == 0
 }
 
+test "a hint outlasts a Reset and a press on the open dune's tab, but not another day or a reload" {
+  tab = open_tab("/")
+  play(tab, "D5")
+  for button in ["Hint", "Reset"] { tab.click(button) }
+  open_dune(tab, "dawn")
+  expect tab.is_visible("A fox's tracks lead to D5.")
+  if each(true, false) { tab.click("Previous day") } else { tab.reload() }
+  expect tab.count(css(".hint, .tracks")) == 0
+}
+
 test "a hint is free on a dune that has all three stars" {
   tab = open_tab("/")
   play(tab, the_339)

@@ -17,15 +17,14 @@ import ./watching
 // These last from one move to the next, and aren't saved.
 type Lingering = aim | hint | reset_offer | replay
 
-table Move         | ends: List<Lingering> {
-  drop             | [:hint, :reset_offer]
-  undo             | [:reset_offer]
-  reset            | []
-  hint             | []
-  finish           | [:hint]
-  play_from_here   | [:hint, :reset_offer, :replay]
-  choose_same_dune | [:aim, :hint]
-  leave_dune       | [:aim, :hint, :reset_offer, :replay]
+table Move       | ends: List<Lingering> {
+  drop           | [:hint, :reset_offer]
+  undo           | [:reset_offer]
+  reset          | []
+  hint           | []
+  finish         | [:hint]
+  play_from_here | [:hint, :reset_offer, :replay]
+  leave_dune     | [:aim, :hint, :reset_offer, :replay]
 }
 
 // Every move also skips to the end of a drop that's playing out.
@@ -119,8 +118,9 @@ pub fn play_from_here() {
 
 fn go_back_to(drops: [Cell]) { session.save_game(Game.replay(session.dealt.puzzle, drops)) }
 
+// This is always another dune, since a press on the open one's tab isn't passed on.
 pub fn open_stage(stage: Stage) {
-  begin(if stage == session.stage { :choose_same_dune } else { :leave_dune })
+  begin(:leave_dune)
   session.open(session.day, stage)
 }
 
