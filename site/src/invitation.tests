@@ -1,7 +1,8 @@
 import test_tabs { BrowserTab, css, open_tab }
 import ./calendar { LocalDate }
 import ./player {
-  Device, cell, challenge, copied_result, next_drop, open_dune, play, score, stars_on_tabs, the_339,
+  Device, card, cell, challenge, copied_result, next_drop, open_dune, play, score, stars_on_tabs,
+  the_339, tops,
 }
 
 with test_tabs, LocalDate = Device { today: "2027-03-01" }
@@ -26,7 +27,14 @@ test "a link to the first day opens it, and its drop scores what the mirage says
     "CAN echo ×2 36",
   ]
   play(tab, "C2")
-  expect score(tab) == "260, Best 260"
+  expect score(tab) == "260, Best 260" and stars_on_tabs(tab) == [1, 0, 0]
+
+  tab.hover(cell("B1"))
+  expect tab.texts(css(".mirage li b")) == ["BEEN"]
+  tab.click("Finish")
+  expect tops(tab, "E1") == "E" and card(tab)[1] == "260 points"
+  expect challenge(tab)
+    == "Beat my 260 on The Booming Dune No. 1, Dawn: https://page.test/?game=1-dawn-h"
 }
 
 test "a friend's game can be watched as a hint, which earns me nothing" {
