@@ -105,7 +105,7 @@ These hold for every dune and every drop, unless the page crashes or hangs partw
 - **Words are judged only after the avalanche ends.** Each line booms the word that the rules pick, from the list for the dune's date. A boom takes only its lines' top letters, and no word is left showing. (reading.stet, turn.stet, day.stet)
 - **Each word that booms is credited once,** with the right points, echoes and bonus included. (scoring.stet, game.stet)
 - **The preview of a drop matches its real result,** and so does replaying the saved drops. A drop plays out with no step missing. (game.stet, acts.stet)
-- **A drop, Undo or Reset never lowers your Best or takes away a star,** or changes another dune's record. (progress.stet)
+- **A drop, Undo or Reset never lowers your Best or takes away a star,** and changing one saved record leaves the others alone. (progress.stet)
 - **A best game scores exactly your Best,** and ends with a drop that scored. Only a higher score replaces it, and a game that beats all before it always does. (progress.stet)
 - **A hint leads along the fox's trail, or back to it.** Its mark is made unless the dune has three stars, and never goes away. (hints.stet, progress.stet)
 - **Finish keeps your drops, and changes none of your score, words, stars, Best, best game or hint mark.** Each letter takes the lowest stack that it doesn't pass over. (leftovers.stet, progress.stet)
